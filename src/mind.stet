@@ -1,0 +1,144 @@
+// A web of associations around one secret.
+//
+// The secret reads 100 on the needle. Nervousness flows out from it along links, and loses each
+// link's gap on the way. A thing reads whatever its strongest chain has left.
+
+pub const secret_level = 100
+
+pub type Level = Int where 0 <= it <= secret_level
+pub type Gap = Int where 1 <= it <= secret_level
+
+// Why some things are linked: a thought that you came in with, or your answer to a question.
+pub type Origin = memory(Text) | answer(Size)
+
+// Ties each of its things to each of the others.
+pub data Link { things: List<Text>, gap: Gap, origin: Origin }
+
+// One move toward the secret, along the link at this position in the mind.
+pub data Step { link: Size, toward: Text }
+
+// How nervous a thing makes you, and why. The first step reaches the secret, and the last one
+// leaves the thing.
+pub data Trace { level: Level, steps: List<Step> }
+
+// These steps lead from the thing to the secret along real links, whose gaps leave just this level.
+pub spec fn is_chain(links: [Link], secret: Str, thing: Str, level: Int, steps: [Step]) -> Bool {
+  step = steps.last() else return thing == secret and level == 100
+  link = links.get(step.link) else return false
+  link.things.has(thing)
+    and link.things.has(step.toward)
+    and is_chain(links, secret, step.toward, level + link.gap, steps[..steps.size - 1])
+}
+
+pub type Mind {
+  pub readonly secret: Text,
+  pub readonly links: List<Link>,
+  traces: Map<Text, Trace>,  // A thing that isn't here reads 0.
+}
+  claim are_chains(@links, @secret, @traces)
+  claim level_in(@traces, @secret) == 100
+  claim every link in @links { is_settled(@traces, link) }
+
+pub fn Mind.new(secret: Str) -> Mind {
+  claim result.secret == secret and result.links.is_empty()
+
+  var traces = Map<Text, Trace>()
+  traces[secret] = Trace { level: secret_level, steps: [] }
+  Mind { secret, links: [], traces }
+}
+
+pub fn Mind.level(self, thing: Str) -> Level { level_in(@traces, thing) }
+
+pub fn Mind.trace(self, thing: Str) -> Trace {
+  claim result.level == @level(thing)
+  claim result.level == 0 or is_chain(@links, @secret, thing, result.level, result.steps)
+
+  @traces.get(thing) else Trace { level: 0, steps: [] }
+}
+
+pub fn Mind.associate(edit self, take link: Link) {
+  claim @links == old @links + [old link] and @secret == old @secret
+
+  spec before = @links
+  @links.push(link)
+  prove every thing, trace in @traces {
+    is_chain(@links, @secret, thing, trace.level, trace.steps)
+  } by {
+    chain_survives(before, @links, @secret, thing, trace.level, trace.steps)
+  }
+
+  while @links.find_where(each => has_more_to_spread(@traces, each)) is some(at) {
+    invariant are_chains(@links, @secret, @traces) and level_in(@traces, @secret) == 100
+
+    spread(edit @traces, @links, at, @secret)
+  }
+}
+
+fn level_in(traces: Map<Text, Trace>, thing: Str) -> Level { traces.get(thing)?.level else 0 }
+
+fn has_more_to_spread(traces: Map<Text, Trace>, link: Link) -> Bool {
+  claim result == not is_settled(traces, link)
+
+  source = link.things.max_by(thing => level_in(traces, thing)) else return false
+  offered = level_in(traces, source) - link.gap
+  link.things.any(thing => level_in(traces, thing) < offered)
+}
+
+// Passes the nervousness of a link's most nervous thing to the others.
+fn spread(edit traces: Map<Text, Trace>, links: [Link], at: Size, secret: Str) {
+  require at < links.size
+  proved require are_chains(links, secret, traces) and level_in(traces, secret) == 100
+  claim are_chains(links, secret, traces) and level_in(traces, secret) == 100
+
+  link = links[at]
+  source = link.things.max_by(thing => level_in(traces, thing)) else return
+  nearest = traces.get(source) else return
+  level = Level.of(nearest.level - link.gap) else return
+  offer = Trace { level, steps: nearest.steps + [Step { link: at, toward: source }] }
+  for thing in link.things {
+    invariant are_chains(links, secret, traces) and level_in(traces, secret) == 100
+
+    if level_in(traces, thing) < level { traces[thing] = offer }
+  }
+}
+
+spec fn are_chains(links: [Link], secret: Str, traces: Map<Text, Trace>) -> Bool {
+  every thing, trace in traces { is_chain(links, secret, thing, trace.level, trace.steps) }
+}
+
+// No thing in the link could gain from another.
+spec fn is_settled(traces: Map<Text, Trace>, link: Link) -> Bool {
+  every a in link.things {
+    every b in link.things { level_in(traces, a) >= level_in(traces, b) - link.gap }
+  }
+}
+
+// A chain stays a chain, with the same level, whatever links are added later.
+pub proof fn chain_survives(
+  links: [Link],
+  later: [Link],
+  secret: Str,
+  thing: Str,
+  level: Int,
+  steps: [Step],
+) {
+  require links.size <= later.size and later[..links.size] == links
+  require is_chain(links, secret, thing, level, steps)
+  claim is_chain(later, secret, thing, level, steps)
+
+  if steps.last() is some(step) {
+    nearer = level + links[step.link].gap
+    chain_survives(links, later, secret, step.toward, nearer, steps[..steps.size - 1])
+  }
+}
+
+// The needle misses nothing: no chain is stronger than the reading.
+pub proof fn no_chain_is_stronger(mind: Mind, thing: Str, level: Int, steps: [Step]) {
+  require is_chain(mind.links, mind.secret, thing, level, steps)
+  claim mind.level(thing) >= level
+
+  if steps.last() is some(step) {
+    nearer = level + mind.links[step.link].gap
+    no_chain_is_stronger(mind, step.toward, nearer, steps[..steps.size - 1])
+  }
+}
