@@ -1,3 +1,5 @@
+import ./words
+
 test "every memory leads back to the cake, unless it hangs on another blunder" (
   afternoon: Afternoon,
 ) {
@@ -19,4 +21,13 @@ test "seeds reach every afternoon" {
   var seen = Set<Afternoon>()
   for seed in 0..2000 { seen.add(Afternoon.from_seed(seed)) }
   expect seen.size == 4 * 4 * 4 * 3
+}
+
+test "each remembered thing can be mentioned, even in the plural" (afternoon: Afternoon) {
+  for thing in afternoon.guilty_mind().links.flat_map(link => link.things) {
+    plural = if thing.ends_with("s") { thing } else { "{thing}s" }
+    for answer in [thing, plural] {
+      expect words.mentions_in(answer, Set()).map(mention => mention.thing) == [thing]
+    }
+  }
 }

@@ -1,0 +1,111 @@
+// The everyday English that the game knows. Other words work too, with a guess at what they are.
+
+// `stray` is a word that may not even be a noun.
+pub type Kind = person | place | tool | object | stray
+
+// A proper name takes no "the".
+pub data Sense { kind: Kind, is_proper: Bool = false }
+
+pub fn sense_of(word: Str) -> Sense? { senses.get(word) }
+
+// Whether a word is only grammar or small talk, and names nothing.
+pub fn is_filler(word: Str) -> Bool { fillers.has(word) or is_adjective(word) }
+
+pub fn is_adjective(word: Str) -> Bool { adjectives.has(word) }
+
+const senses = all_senses()
+const adjectives = Set.of(adjective_words.words().map(word => "{word}"))
+const fillers = Set.of(filler_words.words().map(word => "{word}"))
+
+fn all_senses() -> Map<Text, Sense> {
+  var all = Map<Text, Sense>()
+  for word in people.words() { all[word] = Sense { kind: :person } }
+  for word in names.words() { all[word] = Sense { kind: :person, is_proper: true } }
+  for word in places.words() { all[word] = Sense { kind: :place } }
+  for word in place_names.words() { all[word] = Sense { kind: :place, is_proper: true } }
+  for word in tools.words() { all[word] = Sense { kind: :tool } }
+  for word in objects.words() { all[word] = Sense { kind: :object } }
+  for word in object_names.words() { all[word] = Sense { kind: :object, is_proper: true } }
+  all
+}
+
+// Animals count, since they can keep a lookout.
+const people = """
+  accountant alpaca aunt baby badger baker bear bee bishop boss brother butler cat chicken child
+  clown colleague courier cousin cow dad daughter dentist doctor dog donkey duck elephant father
+  ferret fox friend ghost goat goldfish goose grandfather grandma grandmother grandpa granny hamster
+  hedgehog horse husband intern janitor king landlord lawyer llama manager milkman mom monkey mother
+  mouse mum neighbor neighbour nephew niece nun otter owl parrot penguin pig pigeon pirate plumber
+  policeman pony postman queen rabbit receptionist sheep sister son squirrel swan teacher tortoise
+  uncle vicar walrus wasp weasel wife
+  """
+
+const names = """
+  alice barry bob brenda brian carol colin dave derek doris fred gary gerald graham janet jim john
+  karen keith kevin linda margaret mary maureen mike nigel paddington paul peter sandra sarah steve
+  susan tom trevor
+  """
+
+const places = """
+  allotment attic basement bathroom beach bedroom boardroom canteen castle cellar church cinema
+  circus corridor cupboard elevator farm forest garage garden greenhouse gym hospital hotel house
+  kitchen library lift lighthouse moon museum office park pub roof school sea seaside shed shop
+  station supermarket swamp toilet zoo
+  """
+
+const place_names = """
+  accounts america belgium england france italy london norway paris peru portugal scotland seville
+  spain swindon wales
+  """
+
+const tools = """
+  accordion axe bagpipes banjo bicycle broom bucket canoe catapult chainsaw crowbar forklift fork
+  hammer harpoon kazoo kettle knife ladder ladle lawnmower magnet mop pencil piano protractor rope
+  ruler scissors shoehorn shovel spade spanner spatula spoon toaster toothbrush tractor trombone
+  trowel trumpet tuba tweezers violin wheelbarrow whisk
+  """
+
+const objects = """
+  apple bacon banana bath bed beer birthday biscuit boat book bread breakfast bus butter cake car
+  carpet cereal cheese chocolate coffee coins computer cookie crumbs custard desk diet dinner egg
+  family fern fish football gateau golf gravy hat holiday honey icing jam jar jelly lemon lunch
+  marmalade milk money music orange oven pie pizza plate porridge potato printer prize pudding rain
+  ribbon sandwich sausage slice sock soup sponge stapler sugar tea television toast traffic train
+  trophy trousers turnip umbrella weather wedding wine
+  """
+
+const object_names = "christmas monday tuesday wednesday thursday friday saturday sunday"
+
+const adjective_words = """
+  awful bad best big cold dear favorite favourite fine first good great hot huge last little long
+  new nice old other own pretty real same small terrible tiny very whole wonderful worst wrong
+  """
+
+const filler_words = """
+  a able about above across actually after afternoon again against ago ah all almost alone along
+  already alright also although always am among an and another answer any anybody anymore anyone
+  anything anyway anywhere are aren't arent around as ask at ate away back be became because become
+  been before began begin behind being believe below beside besides better between bit both bought
+  bring brought but buy by call came can can't cannot cant care certain come comes coming comment
+  could couldn't couldnt course day days did didn't didnt do does doesn't doesnt doing don't done
+  dont down dunno during each early eat eaten eating eats eh either else enjoy enough er erm even
+  evening ever every everybody everyone everything everywhere except fact far feel felt few find
+  five fond for forget forgot found four from full gave get getting give given go goes going gone
+  got guess had hadn't half happen hard has hasn't hasnt hate have haven't havent having he hear
+  heard hello help her here hers herself hey hi high him himself his hm hmm hold home hope how
+  however i idea if im in indeed inside instead into is isn't isnt it its itself ive just keep kept
+  kind knew know known late later least leave left less let like live look looking lost lot love
+  made make making man many matter may maybe me mean meant met might mind mine more morning most
+  much must my myself nah near need neither never next night no nobody none nope nor not nothing now
+  nowhere of off often oh ok okay on once one only onto or our ours out outside over past people
+  perhaps person play please prefer put question quite ran rather read recall remember remind right
+  run said sat saw say see seem seen seldom several shall she should shouldn't since sir sit so some
+  somebody someone something sometimes somewhat somewhere soon sorry sort spend spent stand still
+  stuff such suppose sure take taken taking talk taste tell than thank that the their theirs them
+  themselves then there these they thing think thinking this those though thought three through till
+  time to today together told tomorrow too took toward tried true try trying twice two uh um under
+  unless until up upon us use used using wait want was wasn't wasnt watch way we wear week well went
+  were weren't what whatever when whenever where whether which while who whom whose why will wish
+  with within without won't wont wore work worse would wouldn't wouldnt yeah year yep yes yesterday
+  yet you your yours yourself
+  """

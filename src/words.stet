@@ -1,0 +1,118 @@
+// Picks out the things that a typed answer mentions. It knows nothing about the mind.
+import unicode
+import ./lexicon { Kind, Sense }
+
+// The thing is a single word, in lower case.
+pub data Mention { thing: Text, sense: Sense }
+
+// Returns each thing once, in the order of the answer. `heard` has the things that came up
+// earlier, so that "llamas" can be the same thing as "llama".
+pub fn mentions_in(answer: Str, heard: Set<Text>) -> List<Mention> {
+  var found = Map<Text, Sense>()
+  tidy = unicode.nfc(answer).replace("’", "'")
+  for clause in unicode.split_where(tidy, c => c is '.' | '!' | '?' | ',' | ';' | ':') {
+    for mention in clause_mentions(clause) {
+      thing = number_forms(mention.thing).first_where(form => heard.has(form) or found.has(form))
+        else mention.thing
+      edit sense = found.get_or_insert(thing, mention.sense)
+      if sense.kind is :stray { sense = mention.sense }
+    }
+  }
+
+  found.map((thing, sense) => Mention { thing, sense })
+}
+
+// The small words before an unknown one hint at what it is: "in the gazebo" is a place.
+type Hint { kind: Kind = :object, has_article: Bool = false }
+
+fn Hint.after(self, filler: Str) -> Hint {
+  match filler {
+    "in" | "at" | "inside" | "behind" | "under" | "near" => Hint { kind: :place }
+    "with" | "using" => Hint { kind: :tool }
+    "a" | "an" | "the" | "my" | "his" | "her" | "our" | "their" | "your" | "some" => Hint {
+      kind: @kind,
+      has_article: true,
+    }
+    else => Hint {}
+  }
+}
+
+fn Hint.guess(self, is_capitalized: Bool) -> Sense {
+  if @has_article { return Sense { kind: @kind } }
+  if not is_capitalized { return Sense { kind: :stray } }
+  Sense { kind: if @kind is :place { :place } else { :person }, is_proper: true }
+}
+
+fn clause_mentions(clause: Str) -> List<Mention> {
+  var mentions = List<Mention>(), hint = Hint {}, is_after_guess = false
+  for at, typed in words_of(clause) {
+    word = without_suffix(unicode.lower(typed))
+    if lexicon.is_adjective(word) { continue }
+    is_name = at > 0 and is_capitalized(typed)
+    known = known_thing(word)
+    if known is none and names_nothing(word, is_name) {
+      hint = (if is_after_guess { Hint {} } else { hint }).after(word)
+      is_after_guess = false
+      continue
+    }
+
+    // In "my enormous gazebo", only the last word is a noun.
+    if is_after_guess and hint.has_article { mentions[mentions.size - 1].sense.kind = :stray }
+    mentions.push(known else Mention { thing: word, sense: hint.guess(is_name) })
+    is_after_guess = known is none
+    if not is_after_guess { hint = Hint {} }
+  }
+
+  mentions
+}
+
+fn words_of(clause: Str) -> List<Str> {
+  parts = unicode.split_where(clause, c => not is_in_word(c))
+  parts.map(part => part.trim_chars("'")).filter(word => not word.is_empty())
+}
+
+// Many scripts write their vowels as marks.
+fn is_in_word(c: Char) -> Bool {
+  unicode.is_letter(c) or c == '\'' or unicode.category(c).label.starts_with("M")
+}
+
+// "Gerald" is, but "GERALD" is only shouting.
+fn is_capitalized(typed: Str) -> Bool {
+  chars = typed.char_list()
+  chars.size > 1 and unicode.is_upper(chars[0]) and not unicode.is_upper(chars[1])
+}
+
+// Makes "aunt's" into "aunt", and "they've" into "they".
+fn without_suffix(word: Str) -> Text {
+  (stem, suffix) = word.cut_last('\'')
+  if (suffix else "") is "s" | "d" | "m" | "ll" | "re" | "ve" { stem } else { word }
+}
+
+fn known_thing(word: Str) -> Mention? {
+  if lexicon.is_filler(word) { return none }
+  for thing in number_forms(word) {
+    if lexicon.sense_of(thing) is some(sense) { return Mention { thing, sense } }
+  }
+
+  none
+}
+
+fn names_nothing(word: Str, is_name: Bool) -> Bool {
+  if lexicon.is_filler(word) or (word.size == 1 and word.is_ascii()) { return true }
+  if is_name { return false }
+  is_verb_or_adverb = word.size > 4 and (word.ends_with("ly") or word.ends_with("ed"))
+  is_verb_or_adverb or lexicon.is_filler(word.trim_suffix("s"))
+}
+
+// The word itself, and then what its singular or its plural might be.
+fn number_forms(word: Str) -> List<Text> {
+  var forms: List<Text> = [word]
+  if word.strip_suffix("s") is some(stem) { forms.push(stem) } else { forms.push("{word}s") }
+  if word.strip_suffix("ies") is some(stem) { forms.push("{stem}y") }
+  if word.strip_suffix("y") is some(stem) { forms.push("{stem}ies") }
+  if word.strip_suffix("es") is some(stem) and takes_es(stem) { forms.push(stem) }
+  if takes_es(word) { forms.push("{word}es") }
+  forms
+}
+
+fn takes_es(word: Str) -> Bool { ["s", "x", "ch", "sh", "o"].any(end => word.ends_with(end)) }

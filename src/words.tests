@@ -1,0 +1,45 @@
+fn things(answer: Str) -> Text {
+  mentions_in(answer, Set()).map(mention => mention.thing).join(" ")
+}
+
+fn kinds(answer: Str) -> Text {
+  mentions_in(answer, Set()).map(each => "{each.thing}:{each.sense.kind.name}").join(" ")
+}
+
+test "small talk mentions nothing" {
+  expect things(each("", " ", "No.", "Yes, I really don't think so!", "I’ve no idea", "42 ''"))
+    == ""
+}
+
+test "case, punctuation and possessives don't hide a thing" {
+  expect things("My aunt's llama absolutely loves MARMALADE.") == "aunt llama marmalade"
+  expect things(each("CAKE!!", "'cake'", "the cake’s", "cakes", "(cake)", "cake, cake")) == "cake"
+  expect things("cake-free") == "cake free"
+}
+
+test "a singular and its plural are one thing" {
+  expect things("a crumb, ponies, sandwiches, a bus") == "crumbs pony sandwich bus"
+  expect things("one gazebo, two gazebos") == "gazebo"
+  expect mentions_in("wombats", Set.of(["wombat"]))[0].thing == "wombat"
+  expect mentions_in("wombat", Set.of(["wombats"]))[0].thing == "wombats"
+  expect things("a plan, two planes") == "plan planes"
+}
+
+test "the words before an unknown thing say what it is" {
+  expect kinds("I was in the gazebo with Mildred, using a theremin")
+    == "gazebo:place mildred:person theremin:tool"
+  expect kinds("my enormous old wombat") == "enormous:stray wombat:object"
+  expect kinds("my enormous wombat juggles, in Ipswich").ends_with("ipswich:place")
+  expect kinds("wobble, the wobble") == "wobble:object"
+  expect kinds("I SAID WOBBLE") == "wobble:stray"
+}
+
+test "other languages keep their words whole" {
+  expect things("Café, cafe\u{301}; किताब 猫") == "café किताब 猫"
+}
+
+test "any text gives distinct things that are safe to print" (answer: Text) {
+  found = mentions_in(answer, Set()).map(mention => mention.thing)
+  expect Set.of(found).size == found.size
+  expect found.all(thing => thing != "" and not thing.char_list().any(c => c.is_unsafe_to_print()))
+}
