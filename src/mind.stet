@@ -59,6 +59,11 @@ pub fn Mind.trace(self, thing: Str) -> Trace {
 pub fn Mind.associate(edit self, take link: Link) {
   claim @links == old @links + [old link] and @secret == old @secret
 
+  // Each thing in the link ends up nearly as nervous as any other.
+  claim every a in old link.things {
+    every b in old link.things { @level(a) >= @level(b) - old link.gap }
+  }
+
   spec before = @links
   @links.push(link)
   prove every thing, trace in @traces {

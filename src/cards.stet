@@ -1,0 +1,40 @@
+// The examiner's list of harmless questions, in the order that he'd ask them if nothing jumped.
+// It's the same list whatever you did.
+
+// A card's name is the word that he stresses.
+pub table Card | question: Str {
+  weather      | "Mild WEATHER for the time of year, wouldn't you say?"
+  marmalade    | "Do you take MARMALADE in the mornings?"
+  holiday      | "Going anywhere nice on HOLIDAY?"
+  stapler      | "Are you happy with your STAPLER?"
+  music        | "Do you care for MUSIC?"
+  fern         | "How is the FERN in reception looking, to your eye?"
+  traffic      | "Much TRAFFIC on the way in?"
+  lunch        | "What do you generally do about LUNCH?"
+  umbrella     | "Do you own the UMBRELLA that you use?"
+  printer      | "How would you describe your relationship with the PRINTER?"
+  toast        | "How do you like your TOAST?"
+  orange       | "Can you peel an ORANGE in one piece?"
+  jar          | "Have you ever been defeated by a JAR?"
+  butter       | "Should BUTTER be kept in the fridge?"
+  crumbs       | "Are you troubled by CRUMBS at all?"
+  mouse        | "Could you ever be friends with a MOUSE?"
+  spain        | "Have you any strong feelings about SPAIN?"
+  ribbon       | "Can you tie a RIBBON nicely?"
+  pony         | "Were you ever promised a PONY?"
+  coins        | "Do you pick up COINS in the street?"
+  sugar        | "Do you take SUGAR?"
+  tea          | "Whose turn is it to make the TEA?"
+  cake         | "Would you call yourself a CAKE person?"
+  birthday     | "Did anyone remember your last BIRTHDAY?"
+  plate        | "Do you warm a PLATE before you use it?"
+  prize        | "Have you ever won a PRIZE?"
+  trophy       | "Where would you keep a TROPHY, if it came to that?"
+  oven         | "When did you last clean your OVEN?"
+  sponge       | "Flannel or SPONGE?"
+  icing        | "Is ICING any good for a sprained ankle?"
+  slice        | "Do you tend to SLICE, at golf?"
+  friday       | "Do you look forward to FRIDAY?"
+  jam          | "Which goes on first, the JAM or the cream?"
+  breakfast    | "Is BREAKFAST really the most important meal?"
+}

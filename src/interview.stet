@@ -1,0 +1,104 @@
+// The interview, where the needle is the only wire between your mind and the examiner.
+import ./examiner
+import ./mind { Gap, Link, Mind, Trace, is_chain }
+import ./transcript { Exchange, Question, Reading, things_heard }
+import ./words
+
+pub type Interview {
+  pub readonly transcript: List<Exchange>,
+  pub readonly minds: List<Mind>,  // Your mind at each question, and then as it is now.
+}
+  claim @minds.size == @transcript.size + 1
+  // The examiner chose each question from the transcript before it.
+  claim every at, exchange in @transcript {
+    examiner.next_question(@transcript[..at]) == exchange.question
+  }
+  // Each reading is of your mind as it was before that answer.
+  claim every at, exchange in @transcript { are_true(exchange.asked, @minds[at]) }
+  claim every at, exchange in @transcript { are_true(exchange.said, @minds[at]) }
+
+spec fn are_true(readings: [Reading], then: Mind) -> Bool {
+  every reading in readings { reading.level == then.level(reading.thing) }
+}
+
+pub fn Interview.new(take guilty: Mind) -> Interview {
+  Interview { transcript: [], minds: [guilty] }
+}
+
+pub fn Interview.mind_now(self) -> read Mind { @minds[@minds.size - 1] }
+
+// Returns none when the interview is over.
+pub fn Interview.question(self) -> Question? { examiner.next_question(@transcript) }
+
+pub fn Interview.read_needle(self, things: [Text]) -> List<Reading> {
+  claim result.map(reading => reading.thing) == things and are_true(result, @mind_now())
+
+  things.map(thing => Reading { thing, level: @mind_now().level(thing) })
+}
+
+pub fn Interview.answer(edit self, answer: Str) {
+  require @transcript.size < examiner.question_count
+
+  // Nothing that's said alters an earlier reading, or the mind that explains it.
+  claim @transcript.size == old @transcript.size + 1
+  claim @transcript[..old @transcript.size] == old @transcript
+  claim identical(@minds[..old @minds.size], old @minds)
+
+  // The mind gains the link that this answer makes, and no other.
+  claim @mind_now().secret == (old self).mind_now().secret
+  claim @mind_now().links
+    == (old self).mind_now().links
+      + [link_from(@transcript[old @transcript.size], old @transcript.size)]
+
+  question = @question() else panic("the interview isn't over")
+  mentions = words.mentions_in(answer, things_heard(@transcript))
+  exchange = Exchange {
+    question,
+    asked: @read_needle(question.stressed),
+    answer,
+    mentions,
+    said: @read_needle(mentions.map(mention => mention.thing)),
+  }
+
+  var next = copy @mind_now()
+  next.associate(link_from(exchange, @transcript.size))
+  @transcript.push(exchange)
+  @minds.push(next)
+}
+
+// An answer ties what it mentions together, and to the word in the question that struck you most.
+fn link_from(exchange: Exchange, at: Size) -> Link {
+  claim every reading in exchange.said { result.things.has(reading.thing) }
+  claim every thing in result.things {
+    exchange.said.any(reading => reading.thing == thing)
+      or exchange.asked.any(reading => reading.thing == thing)
+  }
+
+  var things = exchange.said.map(reading => reading.thing)
+  if exchange.asked.max_by(reading => reading.level) is some(topic) {
+    things.push_unique(topic.thing)
+  }
+
+  Link { things, gap: gap_among(things.size), origin: :answer(at) }
+}
+
+// Up to five things link tightly. Rambling spreads your nerves thinner.
+fn gap_among(thing_count: Size) -> Gap { (4 * (thing_count - 3)).clamp(8, 40) }
+
+// Why the needle read as it did, at one of the things in an exchange.
+pub fn Interview.explain(self, at: Size, reading: Reading) -> Trace {
+  require at < @transcript.size
+  claim if @transcript[at].asked.has(reading) or @transcript[at].said.has(reading) {
+    result.level == reading.level
+      and (reading.level == 0
+        or is_chain(
+          @minds[at].links,
+          @minds[at].secret,
+          reading.thing,
+          reading.level,
+          result.steps,
+        ))
+  }
+
+  @minds[at].trace(reading.thing)
+}

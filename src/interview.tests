@@ -1,0 +1,40 @@
+import ./memories { Afternoon }
+
+fn after(answers: [Str]) -> Interview {
+  var session = Interview.new(Afternoon.from_seed(1).guilty_mind())
+  for answer in answers { session.answer(answer) }
+  session
+}
+
+test "an answer spreads nervousness from the question to what it mentions" {
+  session = after(["Yes.", "My aunt gives it to her llama."])
+  expect session.transcript[1].asked == [Reading { thing: "marmalade", level: 58 }]
+  expect session.mind_now().level("aunt") == 50 and session.mind_now().level("llama") == 50
+}
+
+test "things that an answer mentions together are linked to each other" {
+  expect after(["A llama ate the icing."]).mind_now().level("llama") == 80
+}
+
+test "a later link warms an old topic, but not its old reading" {
+  session = after(["My llama likes it.", "So does the llama.", "Depends on the weather."])
+  expect session.transcript[0].readings().all(reading => reading.level == 0)
+  expect session.transcript[1].said == [Reading { thing: "llama", level: 0 }]
+  expect session.transcript[2].said == [Reading { thing: "weather", level: 42 }]
+  expect session.explain(0, session.transcript[0].asked[0]) == Trace { level: 0, steps: [] }
+  expect session.explain(2, session.transcript[2].said[0]).steps.map(step => step.toward)
+    == ["cake", "marmalade", "llama"]
+}
+
+test "rambling spreads less to each thing" {
+  animals = "llama cat dog cow pig owl fox bee duck goat horse otter".words().list()
+  for (count, level) in [(4, 50), (5, 46), (12, 18)] {
+    expect after(["", animals[..count].join(" ")]).mind_now().level("llama") == level
+  }
+}
+
+test "the interview has thirteen questions, whatever is said" (answer: Text) {
+  var session = after([])
+  while session.question() is not none { session.answer(answer) }
+  expect session.transcript.size == 13
+}
