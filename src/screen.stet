@@ -1,0 +1,115 @@
+// What the player reads during the interview. Each function returns whole lines.
+import unicode
+import unicode/wrapping
+import ./examiner
+import ./interview { Interview }
+import ./memories { Afternoon }
+import ./mind { Link, Mind }
+import ./transcript { Question, Reading, jump_level, pin_level }
+
+const page_width = 78
+const dial_width = 20
+const leap_level = 80
+
+// Wraps the text after its label, and lines up the later rows with the first.
+pub fn paragraph(label: Str, text: Str) -> List<Text> {
+  width = F64(page_width - label.size)
+  var rows = wrapping.at_spaces(text, width, word => F64(unicode.display_width(word)))
+  for at, edit row in rows {
+    row.insert(0, if at == 0 { label } else { " ".repeat(label.size) })
+  }
+
+  rows
+}
+
+pub fn says(text: Str) -> List<Text> { paragraph("PELL: ", text) }
+
+fn thinks(text: Str) -> List<Text> { paragraph("      ", "({text})") }
+
+pub fn opening(afternoon: Afternoon) -> List<Text> {
+  story = "On Friday you ate the office's prize cake. All of it. You ate it {afternoon.account()}."
+  visitor = "Today Head Office has sent Mr Pell, with a lie detector and a list of harmless "
+    + "questions. To keep him impartial, nobody has told him what is missing."
+  ["THE NEEDLE JUMPS AT MARMALADE", ""]
+    + paragraph("", story)
+    + [""]
+    + paragraph("", visitor)
+    + [""]
+    + help()
+}
+
+pub fn help() -> List<Text> {
+  advice = "The needle jumps at any word that lies near the cake in your mind, and he follows the "
+    + "jumps. But whatever you mention in an answer gets linked to the rest of it, and to his "
+    + "question. So when the needle jumps, bring up a llama, an aunt or a shed. Keep him away from "
+    + "the cake, and give him a better story."
+  paragraph("", advice)
+    + ["", "Type an answer and press Enter. /mind shows your nerves, /help this, /quit flees."]
+}
+
+pub fn gauge(reading: Reading) -> Text {
+  dial = ("=".repeat(reading.level * dial_width / pin_level) + "/").pad_end(dial_width + 1, '.')
+  word = unicode.pad_end(unicode.upper(reading.thing), 11)
+  "      {word} [{dial}] {"{reading.level}".pad_start(3)}  {movement(reading.level)}"
+}
+
+fn movement(level: Int) -> Str {
+  if level == pin_level { return "HITS THE PIN" }
+  if level >= leap_level { return "LEAPS" }
+  if level >= jump_level { return "JUMPS" }
+  if level > 0 { "twitches" } else { "lies still" }
+}
+
+// The question, and what it does to the needle and to you.
+pub fn asking(session: Interview, question: Question) -> List<Text> {
+  heading = "--- Question {session.transcript.size + 1} of {examiner.question_count} ---"
+  readings = session.read_needle(question.stressed)
+  var lines = ["", heading] + says(question.text) + readings.map(gauge)
+  if readings.max_by(reading => reading.level) is some(top) and top.level > 0 {
+    lines += thinks(first_thought(session.mind_now(), top.thing))
+  }
+
+  lines
+}
+
+fn first_thought(guilty: Mind, thing: Str) -> Text {
+  step = guilty.trace(thing).steps.last() else return "Oh no."
+  thought(guilty.links[step.link], thing, step.toward)
+}
+
+// Why this link takes you from one thing to the other.
+pub fn thought(link: Link, thing: Str, toward: Str) -> Text {
+  match link.origin {
+    :memory(text) => text
+    :answer(at) =>
+      "Your answer to question {at + 1} tied {unicode.upper(thing)} to {unicode.upper(toward)}."
+  }
+}
+
+// What the latest answer did: the words that the needle caught, and where your nerves went.
+pub fn answered(session: Interview) -> List<Text> {
+  require session.transcript.size > 0
+
+  at = session.transcript.size - 1
+  exchange = session.transcript[at]
+  var lines = exchange.said.filter(reading => reading.level > 0).map(gauge)
+  now = session.mind_now()
+  warmed = exchange.readings().filter(reading => now.level(reading.thing) > reading.level)
+  if not warmed.is_empty() {
+    things = Set.of(warmed.map(reading => reading.thing)).keys()
+    lines += thinks("Your nerves spread to {with_levels(now, things)}.")
+  }
+
+  lines
+}
+
+pub fn nerves(guilty: Mind) -> List<Text> {
+  things = Set.of(guilty.links.flat_map(link => link.things)).keys()
+  jumpy = things.filter(thing => guilty.level(thing) >= jump_level)
+  sorted = jumpy.sorted_by(thing => -guilty.level(thing))
+  thinks("Try not to think about {with_levels(guilty, sorted)}.")
+}
+
+fn with_levels(guilty: Mind, things: [Text]) -> Text {
+  things.map(thing => "{unicode.upper(thing)} {guilty.level(thing)}").join(", ")
+}
