@@ -38,3 +38,43 @@ pub table Card | question: Str {
   jam          | "Which goes on first, the JAM or the cream?"
   breakfast    | "Is BREAKFAST really the most important meal?"
 }
+
+// The cards that he tries next, in order, if the needle jumps at this one.
+pub fn Card.see_also(self) -> List<Card> {
+  match self {
+    :weather => [:umbrella, :holiday]
+    :marmalade => [:toast, :orange, :jar]
+    :holiday => [:spain, :weather]
+    :stapler => [:printer]
+    :music => [:birthday]
+    :fern => [:mouse]
+    :traffic => [:jam]
+    :lunch => [:breakfast, :plate]
+    :umbrella => [:weather, :fern]
+    :printer => [:stapler, :jam]
+    :toast => [:butter, :crumbs]
+    :orange => [:ribbon, :spain]
+    :jar => [:sugar, :coins]
+    :butter => [:toast, :plate]
+    :crumbs => [:mouse, :cake]
+    :mouse => [:printer, :crumbs]
+    :spain => [:holiday, :orange]
+    :ribbon => [:pony, :cake]
+    :pony => [:trophy, :ribbon]
+    :coins => [:prize, :jar]
+    :sugar => [:cake, :tea]
+    :tea => [:breakfast, :sugar]
+    :cake => [:icing, :birthday, :prize]
+    :birthday => [:music, :cake]
+    :plate => [:lunch, :crumbs]
+    :prize => [:trophy, :ribbon]
+    :trophy => [:pony, :prize]
+    :oven => [:sponge]
+    :sponge => [:cake, :oven]
+    :icing => [:cake, :sugar]
+    :slice => [:toast, :cake]
+    :friday => [:holiday, :lunch]
+    :jam => [:traffic, :marmalade]
+    :breakfast => [:marmalade, :tea]
+  }
+}

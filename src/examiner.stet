@@ -1,6 +1,9 @@
 // How the examiner picks his next question. He has the transcript and his cards, and nothing else.
+import unicode
 import ./cards { Card }
-import ./transcript { Exchange, Question, was_asked }
+import ./leads { Lead }
+import ./lexicon { Kind }
+import ./transcript { Exchange, Question, pin_level, sense_of, was_asked }
 
 // A baker's dozen.
 pub const question_count = 13
@@ -10,7 +13,104 @@ pub fn next_question(so_far: [Exchange]) -> Question? uses nothing {
   claim (result is none) == (so_far.size >= question_count)
 
   if so_far.size >= question_count { return none }
+  lead = leads.best_lead(so_far) else next_on_list(so_far)
+  text = "{remark(so_far)} {bridge(so_far, lead)} {wording(so_far, lead.thing)}"
+  Question { purpose: lead.purpose, text: text.words().list().join(" "), stressed: [lead.thing] }
+}
+
+fn next_on_list(so_far: [Exchange]) -> Lead {
   card = Card.all.first_where(card => not was_asked(so_far, card.name))
     else panic("there are more cards than questions")
-  Question { text: card.question, stressed: [card.name] }
+  Lead { thing: card.name, purpose: :routine, strength: 0 }
+}
+
+// Goes through the choices as the interview goes on, so that he seldom repeats himself.
+fn vary(choices: [Str], turn: Size) -> Text { choices[turn % choices.size] }
+
+// What he makes of the last exchange.
+fn remark(so_far: [Exchange]) -> Text {
+  last = so_far.last() else return "Just relax. These are only words."
+  turn = so_far.size
+  readings = last.readings()
+  if readings.any(reading => reading.level == pin_level) {
+    return vary(["Good heavens. That was a new needle.", "I have never heard it go 'ting'."], turn)
+  }
+
+  if last.answer.is_blank() {
+    return vary(["Subject says nothing.", "Subject looks at the door.", "Subject swallows."], turn)
+  }
+
+  if last.mentions.size > 6 { return "Slower, please, I have only the one pencil." }
+  if readings.any(reading => reading.is_jump()) {
+    vary(
+      ["Mm.", "I shall just underline that.", "Well, well.", "Pay no attention to the ink."],
+      turn,
+    )
+  } else {
+    vary(["Quite.", "I see.", "Nothing there.", "Thank you.", "Pity."], turn)
+  }
+}
+
+// How he gets from there to the next topic.
+fn bridge(so_far: [Exchange], lead: Lead) -> Text {
+  :follow_up(source) = lead.purpose else return ""
+  back = "Back to {source}, I think."
+  if leads.is_out_of_patience(so_far) { return "But I am being led up the garden path. {back}" }
+  if so_far.last_items(1).any(last => last.readings().any(reading => reading.thing == source)) {
+    vary(["Speaking of {source}.", "Now, {source} puts me in mind of something."], so_far.size)
+  } else {
+    vary(
+      [back, "You did not care for '{source}'.", "I keep thinking about '{source}'."],
+      so_far.size,
+    )
+  }
+}
+
+fn wording(so_far: [Exchange], thing: Str) -> Text {
+  if Card.from_name(thing) is some(card) { return card.question }
+  improvised(sense_of(so_far, thing).kind, so_far.size).replace("_", noun_phrase(so_far, thing))
+}
+
+// For a thing that he has no card for. Its name goes in the blank.
+fn improvised(kind: Kind, turn: Size) -> Text {
+  choices: List<Str> = match kind {
+    :person => [
+      "How long have you known _?",
+      "Would you lend money to _?",
+      "Would you describe _ as punctual?",
+      "Does anyone else know about you and _?",
+      "Who would win in a fair fight, you or _?",
+    ]
+    :place => [
+      "What first drew you to _?",
+      "How would you describe the smell of _?",
+      "Have you ever left _ in a hurry?",
+    ]
+    :tool => [
+      "Do you hold a licence for _?",
+      "Who taught you to handle _?",
+      "Could you get _ up a flight of stairs, quietly?",
+    ]
+    :object => [
+      "Do you often dream about _?",
+      "When did you last feel that you could trust _?",
+      "What does your family think about _?",
+      "Could you give up _, if you had to?",
+      "Tell me about _, in your own time.",
+    ]
+    :stray => [
+      "You said _. Is that a word that you use a lot?",
+      "Say the first thing that comes into your head: _.",
+      "What exactly did you mean by _?",
+    ]
+  }
+
+  vary(choices, turn)
+}
+
+// A thing as he'd put it in a sentence, as in "the LLAMA" or "GERALD".
+pub fn noun_phrase(so_far: [Exchange], thing: Str) -> Text {
+  sense = sense_of(so_far, thing)
+  word = unicode.upper(thing)
+  if sense.kind is :stray { "'{word}'" } else if sense.is_proper { word } else { "the {word}" }
 }

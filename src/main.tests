@@ -13,7 +13,7 @@ fn played(replies: [Str], seed: Int = 1) -> Text {
 test "the needle jumps at marmalade, and an answer spreads it" with scenarios {
   with_game(() => {
     expected = """
-      PELL: Do you take MARMALADE in the mornings?
+      PELL: I see. Do you take MARMALADE in the mornings?
             MARMALADE   [===========/.........]  58  JUMPS
             (It had three layers, with marmalade between them.)
       YOU:  My llama prefers jam.

@@ -44,7 +44,7 @@ pub fn help() -> List<Text> {
     + "question. So when the needle jumps, bring up a llama, an aunt or a shed. Keep him away from "
     + "the cake, and give him a better story."
   paragraph("", advice)
-    + ["", "Type an answer and press Enter. /mind shows your nerves, /help this, /quit flees."]
+    + ["", "Type your answers. /mind shows your nerves, /help shows this, and /quit flees."]
 }
 
 pub fn gauge(reading: Reading) -> Text {

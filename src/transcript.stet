@@ -1,4 +1,5 @@
 // All that the examiner can see: the questions, the answers and the needle's readings.
+import ./lexicon { Sense }
 import ./words { Mention }
 
 // The least reading that counts as a jump.
@@ -11,8 +12,14 @@ pub data Reading { thing: Text, level: Int } where 0 <= level <= pin_level
 
 pub fn Reading.is_jump(self) -> Bool { @level >= jump_level }
 
+// Why the examiner asked.
+pub type Purpose =
+  | routine          // It was next on his list.
+  | follow_up(Text)  // The needle jumped at this related thing.
+  | volunteered      // You brought it up while the needle was jumping.
+
 // The needle is read at each of the words that the examiner stresses.
-pub data Question { text: Text, stressed: List<Text> } where stressed.size > 0
+pub data Question { purpose: Purpose, text: Text, stressed: List<Text> } where stressed.size > 0
 
 pub data Exchange {
   question: Question,
@@ -31,4 +38,11 @@ pub fn things_heard(transcript: [Exchange]) -> Set<Text> {
 
 pub fn was_asked(transcript: [Exchange], thing: Str) -> Bool {
   transcript.any(exchange => exchange.question.stressed.any(word => word == thing))
+}
+
+// What sort of thing this is, going by how it was spoken of.
+pub fn sense_of(transcript: [Exchange], thing: Str) -> Sense {
+  mentions = transcript.flat_map(exchange => exchange.mentions.filter(each => each.thing == thing))
+  clearest = mentions.first_where(mention => mention.sense.kind is not :stray)
+  lexicon.sense_of(thing) else clearest?.sense else Sense { kind: :stray }
 }

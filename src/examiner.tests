@@ -1,0 +1,64 @@
+import ./interview { Interview }
+import ./memories { Afternoon, Blunder }
+import ./mind { Link, Mind }
+
+fn afternoon(blunder: Blunder) -> Afternoon {
+  Afternoon { hideout: :roof, cutlery: :ruler, witness: :pigeon, blunder }
+}
+
+// The topics of the questions up to the one after the last answer.
+fn topics(take guilty: Mind, answers: [Str]) -> Text {
+  var session = Interview.new(guilty)
+  for answer in answers + [""] { session.answer(answer) }
+  session.transcript.flat_map(exchange => exchange.question.stressed).join(" ")
+}
+
+fn after_marmalade(answers: [Str]) -> Text {
+  guilty = afternoon(:sprayed_crumbs).guilty_mind()
+  topics(guilty, ["Yes."] + answers).trim_prefix("weather marmalade ")
+}
+
+test "he follows the jumps to the cake if you give him nothing" {
+  silence = List.filled(6, "No.")
+  expect topics(afternoon(:sprayed_crumbs).guilty_mind(), silence)
+    == "weather marmalade toast butter crumbs mouse cake"
+  expect topics(afternoon(:kept_ribbon).guilty_mind(), silence)
+    == "weather marmalade toast orange ribbon pony cake"
+  expect topics(afternoon(:hid_swan).guilty_mind(), silence)
+    == "weather marmalade toast orange jar sugar cake"
+}
+
+test "he has no nose for cake, and follows another secret just as well" {
+  var guilty = Mind.new("pony")
+  for (far, near) in [("ribbon", "pony"), ("orange", "ribbon"), ("marmalade", "orange")] {
+    guilty.associate(Link { things: [far, near], gap: 20, origin: :memory("") })
+  }
+
+  expect topics(guilty, List.filled(5, "No.")) == "weather marmalade toast orange ribbon pony"
+}
+
+test "with no jumps he goes down his list, whatever you mention" {
+  expect topics(Mind.new("arson"), ["My llama.", "My aunt.", "Spain."])
+    == "weather marmalade holiday stapler"
+}
+
+test "a decoy costs him a question, and he goes back when the trail cools" {
+  expect after_marmalade(["My aunt gives it to her llama.", "It plays the tuba."]) == "llama toast"
+}
+
+test "a decoy that's kept warm holds him for two questions, but no more" {
+  expect after_marmalade(["My llama.", "It keeps marmalade in a tuba.", "Marmalade. A canoe."])
+    == "llama tuba toast"
+}
+
+test "he pounces on the cake, even when he's wary" {
+  expect after_marmalade(["My llama.", "Marmalade in a tuba.", "I ate no cake, only a turnip."])
+    == "llama tuba cake"
+}
+
+test "each card stresses its own word, which an answer can mention" {
+  for card in Card.all {
+    expect card.question.contains(card.name.upper_ascii())
+    expect lexicon.sense_of(card.name) is not none and not lexicon.is_filler(card.name)
+  }
+}
