@@ -1,5 +1,6 @@
 // The examiner's list of harmless questions, in the order that he'd ask them if nothing jumped.
 // It's the same list whatever you did.
+import ./lexicon { Kind }
 
 // A card's name is the word that he stresses.
 pub table Card | question: Str {
@@ -77,4 +78,23 @@ pub fn Card.see_also(self) -> List<Card> {
     :jam => [:traffic, :marmalade]
     :breakfast => [:marmalade, :tea]
   }
+}
+
+// He ends by reading out lists, to learn where, how and with whom.
+pub table LineUp | kind: Kind | preamble: Str {
+  places         | :place     | "Nearly done. I shall read out some places:"
+  tools          | :tool      | "Now some everyday implements:"
+  company        | :person    | "Lastly, some individuals:"
+}
+
+pub table usual_suspects(line_up: LineUp) -> Str {
+  :places  => "basement cupboard lift roof"
+  :tools   => "protractor ruler shoehorn trowel"
+  :company => "courier intern janitor pigeon"
+}
+
+pub table closing_words(line_up: LineUp) -> Str {
+  :places  => "Been anywhere like that lately?"
+  :tools   => "Are you handy at all?"
+  :company => "Is there anything that you would like to add?"
 }

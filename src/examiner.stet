@@ -1,21 +1,54 @@
 // How the examiner picks his next question. He has the transcript and his cards, and nothing else.
 import unicode
-import ./cards { Card }
+import ./cards { Card, LineUp }
 import ./leads { Lead }
 import ./lexicon { Kind }
-import ./transcript { Exchange, Question, pin_level, sense_of, was_asked }
+import ./transcript { Exchange, Question, jump_level, pin_level, sense_of, was_asked }
 
 // A baker's dozen.
 pub const question_count = 13
+
+// How many of your own things he adds to each line-up.
+const guest_count = 2
 
 // Returns none when the interview is over.
 pub fn next_question(so_far: [Exchange]) -> Question? uses nothing {
   claim (result is none) == (so_far.size >= question_count)
 
   if so_far.size >= question_count { return none }
+  first_line_up = question_count - LineUp.all.size
+  if so_far.size < first_line_up { return topic_question(so_far) }
+  line_up_question(so_far, LineUp.all[so_far.size - first_line_up])
+}
+
+fn topic_question(so_far: [Exchange]) -> Question {
   lead = leads.best_lead(so_far) else next_on_list(so_far)
   text = "{remark(so_far)} {bridge(so_far, lead)} {wording(so_far, lead.thing)}"
   Question { purpose: lead.purpose, text: text.words().list().join(" "), stressed: [lead.thing] }
+}
+
+fn line_up_question(so_far: [Exchange], line_up: LineUp) -> Question {
+  usual = cards.usual_suspects(line_up).words().map(word => "{word}")
+  stressed = usual + guests(so_far, line_up.kind, usual)
+  list = stressed.map(word => unicode.upper(word)).join(", ")
+  text = "{remark(so_far)} {line_up.preamble} {list}. {cards.closing_words(line_up)}"
+  Question { purpose: :line_up, text, stressed }
+}
+
+// The things of this kind that you mentioned while the needle was highest. Of equals, he takes the
+// most recent.
+fn guests(so_far: [Exchange], kind: Kind, usual: [Text]) -> List<Text> {
+  var chosen = List<Text>()
+  for exchange in so_far.reversed().sorted_by(each => -each.peak()) {
+    for mention in reverse exchange.mentions {
+      if chosen.size == guest_count { return chosen }
+      if mention.sense.kind == kind and not usual.has(mention.thing) {
+        chosen.push_unique(mention.thing)
+      }
+    }
+  }
+
+  chosen
 }
 
 fn next_on_list(so_far: [Exchange]) -> Lead {
@@ -31,8 +64,7 @@ fn vary(choices: [Str], turn: Size) -> Text { choices[turn % choices.size] }
 fn remark(so_far: [Exchange]) -> Text {
   last = so_far.last() else return "Just relax. These are only words."
   turn = so_far.size
-  readings = last.readings()
-  if readings.any(reading => reading.level == pin_level) {
+  if last.peak() == pin_level {
     return vary(["Good heavens. That was a new needle.", "I have never heard it go 'ting'."], turn)
   }
 
@@ -41,7 +73,7 @@ fn remark(so_far: [Exchange]) -> Text {
   }
 
   if last.mentions.size > 6 { return "Slower, please, I have only the one pencil." }
-  if readings.any(reading => reading.is_jump()) {
+  if last.peak() >= jump_level {
     vary(
       ["Mm.", "I shall just underline that.", "Well, well.", "Pay no attention to the ink."],
       turn,

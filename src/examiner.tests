@@ -62,3 +62,22 @@ test "each card stresses its own word, which an answer can mention" {
     expect lexicon.sense_of(card.name) is not none and not lexicon.is_filler(card.name)
   }
 }
+
+test "he ends with three line-ups, and adds what you mentioned at the highest readings" {
+  // These peak at 0, at 58 for marmalade, and at 66 for the roof.
+  answers: List<Str> = ["The zoo.", "In the gazebo.", "The shed, the roof, Gerald and a tuba."]
+  asked = topics(afternoon(:hid_swan).guilty_mind(), answers + List.filled(9, "No."))
+  expect asked.ends_with(
+    "basement cupboard lift roof shed gazebo "
+      + "protractor ruler shoehorn trowel tuba "
+      + "courier intern janitor pigeon gerald"
+  )
+}
+
+test "the line-ups find the true details" (truth: Afternoon) {
+  var session = Interview.new(truth.guilty_mind())
+  for _ in 0..question_count { session.answer("") }
+  readings = session.transcript.last_items(3).flat_map(exchange => exchange.asked)
+  expect readings.filter(reading => reading.is_jump()).map(reading => reading.thing)
+    == [truth.hideout.name, truth.cutlery.name, truth.witness.name]
+}

@@ -35,7 +35,7 @@ pub fn is_out_of_patience(so_far: [Exchange]) -> Bool {
 // `until_then` is the transcript up to the end of this exchange.
 fn leads_from(exchange: Exchange, until_then: [Exchange], is_wary: Bool) -> List<Lead> {
   jumps = exchange.readings().filter(reading => reading.is_jump())
-  peak = jumps.map(jump => jump.level).max() else return []
+  if jumps.is_empty() { return [] }
   var leads = List<Lead>()
 
   // However wary he is, he can't ignore a word that hits the pin.
@@ -46,7 +46,7 @@ fn leads_from(exchange: Exchange, until_then: [Exchange], is_wary: Bool) -> List
   }
 
   if not is_wary and most_striking(exchange, until_then) is some(thing) {
-    leads.push(volunteered(thing, peak))
+    leads.push(volunteered(thing, exchange.peak()))
   }
 
   for jump in jumps {

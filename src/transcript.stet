@@ -17,6 +17,7 @@ pub type Purpose =
   | routine          // It was next on his list.
   | follow_up(Text)  // The needle jumped at this related thing.
   | volunteered      // You brought it up while the needle was jumping.
+  | line_up          // He wants a detail for his report.
 
 // The needle is read at each of the words that the examiner stresses.
 pub data Question { purpose: Purpose, text: Text, stressed: List<Text> } where stressed.size > 0
@@ -30,6 +31,9 @@ pub data Exchange {
 }
 
 pub fn Exchange.readings(self) -> List<Reading> { @asked + @said }
+
+// The highest reading in the exchange.
+pub fn Exchange.peak(self) -> Int { @readings().map(reading => reading.level).max() else 0 }
 
 // Everything that either side has mentioned.
 pub fn things_heard(transcript: [Exchange]) -> Set<Text> {
