@@ -3,7 +3,7 @@ import unicode
 import ./cards { Card, LineUp }
 import ./leads { Lead }
 import ./lexicon { Kind }
-import ./transcript { Exchange, Question, jump_level, pin_level, sense_of, was_asked }
+import ./transcript { Exchange, Glossary, Question, jump_level, pin_level, was_asked }
 
 // A baker's dozen.
 pub const question_count = 13
@@ -100,7 +100,8 @@ fn bridge(so_far: [Exchange], lead: Lead) -> Text {
 
 fn wording(so_far: [Exchange], thing: Str) -> Text {
   if Card.from_name(thing) is some(card) { return card.question }
-  improvised(sense_of(so_far, thing).kind, so_far.size).replace("_", noun_phrase(so_far, thing))
+  glossary = Glossary.new(so_far)
+  improvised(glossary.sense(thing).kind, so_far.size).replace("_", glossary.phrase(thing))
 }
 
 // For a thing that he has no card for. Its name goes in the blank.
@@ -138,11 +139,4 @@ fn improvised(kind: Kind, turn: Size) -> Text {
   }
 
   vary(choices, turn)
-}
-
-// A thing as he'd put it in a sentence, as in "the LLAMA" or "GERALD".
-pub fn noun_phrase(so_far: [Exchange], thing: Str) -> Text {
-  sense = sense_of(so_far, thing)
-  word = unicode.upper(thing)
-  if sense.kind is :stray { "'{word}'" } else if sense.is_proper { word } else { "the {word}" }
 }

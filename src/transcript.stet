@@ -1,4 +1,5 @@
 // All that the examiner can see: the questions, the answers and the needle's readings.
+import unicode
 import ./lexicon { Sense }
 import ./words { Mention }
 
@@ -44,9 +45,28 @@ pub fn was_asked(transcript: [Exchange], thing: Str) -> Bool {
   transcript.any(exchange => exchange.question.stressed.any(word => word == thing))
 }
 
-// What sort of thing this is, going by how it was spoken of.
-pub fn sense_of(transcript: [Exchange], thing: Str) -> Sense {
-  mentions = transcript.flat_map(exchange => exchange.mentions.filter(each => each.thing == thing))
-  clearest = mentions.first_where(mention => mention.sense.kind is not :stray)
-  lexicon.sense_of(thing) else clearest?.sense else Sense { kind: :stray }
+// What sort of thing each word is, going by how it was first clearly spoken of.
+pub type Glossary { guesses: Map<Text, Sense> }
+
+pub fn Glossary.new(transcript: [Exchange]) -> Glossary {
+  var guesses = Map<Text, Sense>()
+  for exchange in transcript {
+    for mention in exchange.mentions {
+      edit sense = guesses.get_or_insert(mention.thing, mention.sense)
+      if sense.kind is :stray { sense = mention.sense }
+    }
+  }
+
+  Glossary { guesses }
+}
+
+pub fn Glossary.sense(self, thing: Str) -> Sense {
+  lexicon.sense_of(thing) else @guesses.get(thing) else Sense { kind: :stray }
+}
+
+// A thing as the examiner would put it in a sentence, as in "the LLAMA" or "GERALD".
+pub fn Glossary.phrase(self, thing: Str) -> Text {
+  sense = @sense(thing)
+  word = unicode.upper(thing)
+  if sense.kind is :stray { "'{word}'" } else if sense.is_proper { word } else { "the {word}" }
 }

@@ -1,0 +1,31 @@
+import ./interview { Interview }
+import ./memories { Afternoon }
+
+const truth = Afternoon { hideout: :roof, cutlery: :ruler, witness: :pigeon, blunder: :hid_swan }
+
+// The deed, place, tool, accomplice and motive. Once the answers run out, you say "No."
+fn concluded(answers: [Str]) -> Text {
+  var session = Interview.new(truth.guilty_mind())
+  while session.question() is not none {
+    session.answer(answers.get(session.transcript.size) else "No.")
+  }
+
+  form_theory(session.transcript).evidence().map(reading => reading.thing).join(" ")
+}
+
+test "left to himself, he gets it all" { expect concluded([]) == "cake roof ruler pigeon icing" }
+
+test "a story that's told at a high reading replaces the true details" {
+  story = List.filled(6, "No.") + ["I was in the shed with Gerald and a trombone."]
+  expect concluded(story) == "cake shed trombone gerald icing"
+}
+
+test "a story that's told at a calm question changes nothing" {
+  expect concluded(["I was in the shed with Gerald and a trombone."]) == concluded([])
+}
+
+test "no amount of harping on a turnip outweighs the pin" {
+  expect concluded(["The cake."] + List.filled(12, "A turnip.")).starts_with("cake ")
+}
+
+test "with no jumps, he has no theory" { expect form_theory([]).evidence().is_empty() }
