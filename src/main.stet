@@ -2,6 +2,7 @@
 import cli
 import io
 import printf
+import ./ending
 import ./interview { Interview }
 import ./memories { Afternoon }
 import ./screen
@@ -45,16 +46,28 @@ fn read_answer(edit input: io.Reader, session: Interview) -> Text? {
   }
 }
 
+// Returns false if the player leaves before the end.
+fn sit_through(edit input: io.Reader, edit session: Interview) -> Bool {
+  while session.question() is some(question) {
+    show(screen.asking(session, question))
+    answer = read_answer(edit input, session) else {
+      session.answer("")  // He has already seen the needle at this question.
+      return false
+    }
+
+    session.answer(answer)
+    show(screen.answered(session))
+  }
+
+  true
+}
+
 fn play(seed: Int) {
   afternoon = Afternoon.from_seed(seed)
   var input = io.stdin(), session = Interview.new(afternoon.guilty_mind())
   show(screen.opening(afternoon))
-  while session.question() is some(question) {
-    show(screen.asking(session, question))
-    answer = read_answer(edit input, session) else break
-    session.answer(answer)
-    show(screen.answered(session))
-  }
+  has_fled = not sit_through(edit input, edit session)
+  show(ending.report_and_verdict(session.transcript, afternoon, has_fled))
 }
 
 fn main() -> u8 {

@@ -45,3 +45,27 @@ test "each question is shown before its answer is read" with scenarios {
 test "a seed has to be a number" with scenarios {
   with_game(() => { expect run_command("--seed cake").exit_code == 2 })
 }
+
+test "a full interview ends in a report and a verdict" with scenarios {
+  with_game(() => {
+    output = played(List.filled(13, "No."))
+    expect output.contains("It is my finding that the subject ate the CAKE")
+    expect output.contains("=== CAUGHT ===") and output.count("HE KNOWS") == 4
+  })
+}
+
+test "if you flee, he writes up what he has seen" with scenarios {
+  with_game(() => {
+    output = played(each(["Yes."], ["Yes.", "/quit"]))
+    expect output.contains("MARMALADE 58.") and output.contains("=== FLED ===")
+  })
+}
+
+test "whatever is typed, there's a report that's safe to print" (replies: List<Text>)
+    with scenarios {
+  with_game(() => {
+    output = played(replies.map(reply => reply[..]))
+    expect output.contains("=== CONFIDENTIAL REPORT")
+    expect not output.char_list().any(c => c != '\n' and c.is_unsafe_to_print())
+  })
+}
