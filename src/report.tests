@@ -10,10 +10,10 @@ fn written(answers: [Str]) -> List<Text> {
 test "the report tells the theory, and cites the needle and the subject" {
   story = "Gerald has a turnip and a tuba in Swindon."
   expect written(["No.", story, "Swindon, a tuba, Gerald.", "A turnip."]) == [
-    "It is my finding that the subject has been watering down the MARMALADE and selling it on, "
+    "It is my finding that the subject replaced the TURNIP with a convincing replica, "
       + "somewhere about SWINDON, by means of the TUBA, while GERALD kept watch. "
-      + "The motive, as so often, was the TURNIP.",
-    "The needle does not lie: MARMALADE 58, SWINDON 50, TUBA 50, GERALD 50, TURNIP 50.",
+      + "The motive, as so often, was the MARMALADE.",
+    "The needle does not lie: TURNIP 50, SWINDON 50, TUBA 50, GERALD 50, MARMALADE 58.",
     "Nor can I forget the subject's own words: \"{story}\"",
     "I recommend that SWINDON be sealed, that the TUBA be confiscated, "
       + "that GERALD be offered immunity, and that my mileage be paid.",

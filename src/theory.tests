@@ -29,3 +29,11 @@ test "no amount of harping on a turnip outweighs the pin" {
 }
 
 test "with no jumps, he has no theory" { expect form_theory([]).evidence().is_empty() }
+
+test "an object of your own outweighs the card that it was linked to" {
+  var session = Interview.new(truth.guilty_mind())
+  for answer in ["No.", "On a turnip.", "No."] { session.answer(answer) }
+  found = form_theory(session.transcript)
+  expect found.deed == Reading { thing: "turnip", level: 50 }
+  expect found.motive == Reading { thing: "marmalade", level: 58 }
+}
