@@ -5,4 +5,4 @@ limits src/main.stet
   only src/main may use ports
   // The examiner's modules can't look into the mind, or at what really happened.
   only src/main, src/screen, src/interview, src/memories may use src/mind.stet
-  only src/main, src/screen, src/ending, src/verdict may use src/memories.stet, src/interview.stet
+  only src/main, src/screen, src/ending, src/debrief, src/verdict may use src/memories.stet, src/interview.stet

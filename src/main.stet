@@ -2,6 +2,7 @@
 import cli
 import io
 import printf
+import ./debrief
 import ./ending
 import ./interview { Interview }
 import ./memories { Afternoon }
@@ -62,12 +63,23 @@ fn sit_through(edit input: io.Reader, edit session: Interview) -> Bool {
   true
 }
 
+fn look_back(edit input: io.Reader, session: Interview) {
+  show(debrief.chart(session))
+  loop {
+    show(["", debrief.invitation])
+    request = read_reply(edit input) else return
+    show(debrief.respond(session, request) else return)
+  }
+}
+
 fn play(seed: Int) {
   afternoon = Afternoon.from_seed(seed)
   var input = io.stdin(), session = Interview.new(afternoon.guilty_mind())
   show(screen.opening(afternoon))
   has_fled = not sit_through(edit input, edit session)
   show(ending.report_and_verdict(session.transcript, afternoon, has_fled))
+  look_back(edit input, session)
+  show(["", "To relive this Friday, play with --seed {seed}."])
 }
 
 fn main() -> u8 {

@@ -69,3 +69,12 @@ test "whatever is typed, there's a report that's safe to print" (replies: List<T
     expect not output.char_list().any(c => c != '\n' and c.is_unsafe_to_print())
   })
 }
+
+test "afterward you can ask why, until you leave" with scenarios {
+  with_game(() => {
+    output = played(List.filled(13, "No.") + ["2", "14", "", "1"])
+    expect output.contains("   2. MARMALADE   [===========/.........]  58  JUMPS\n")
+    expect output.contains("MARMALADE 58 -> CAKE 100") and output.contains("no question 14.")
+    expect not output.contains("Nothing in it") and output.ends_with("--seed 1.\n")
+  })
+}

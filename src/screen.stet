@@ -4,7 +4,7 @@ import unicode/wrapping
 import ./examiner
 import ./interview { Interview }
 import ./memories { Afternoon }
-import ./mind { Link, Mind }
+import ./mind { Mind }
 import ./transcript { Question, Reading, jump_level, pin_level }
 
 const page_width = 78
@@ -22,7 +22,7 @@ pub fn paragraph(label: Str, text: Str) -> List<Text> {
   rows
 }
 
-pub fn says(text: Str) -> List<Text> { paragraph("PELL: ", text) }
+fn says(text: Str) -> List<Text> { paragraph("PELL: ", text) }
 
 fn thinks(text: Str) -> List<Text> { paragraph("      ", "({text})") }
 
@@ -47,10 +47,10 @@ pub fn help() -> List<Text> {
     + ["", "Type your answers. /mind shows your nerves, /help shows this, and /quit flees."]
 }
 
-pub fn gauge(reading: Reading) -> Text {
+pub fn gauge(reading: Reading, label: Str = "") -> Text {
   dial = ("=".repeat(reading.level * dial_width / pin_level) + "/").pad_end(dial_width + 1, '.')
   word = unicode.pad_end(unicode.upper(reading.thing), 11)
-  "      {word} [{dial}] {"{reading.level}".pad_start(3)}  {movement(reading.level)}"
+  "{label.pad_start(5)} {word} [{dial}] {"{reading.level}".pad_start(3)}  {movement(reading.level)}"
 }
 
 fn movement(level: Int) -> Str {
@@ -64,7 +64,7 @@ fn movement(level: Int) -> Str {
 pub fn asking(session: Interview, question: Question) -> List<Text> {
   heading = "--- Question {session.transcript.size + 1} of {examiner.question_count} ---"
   readings = session.read_needle(question.stressed)
-  var lines = ["", heading] + says(question.text) + readings.map(gauge)
+  var lines = ["", heading] + says(question.text) + readings.map(reading => gauge(reading))
   if readings.max_by(reading => reading.level) is some(top) and top.level > 0 {
     lines += thinks(first_thought(session.mind_now(), top.thing))
   }
@@ -74,15 +74,9 @@ pub fn asking(session: Interview, question: Question) -> List<Text> {
 
 fn first_thought(guilty: Mind, thing: Str) -> Text {
   step = guilty.trace(thing).steps.last() else return "Oh no."
-  thought(guilty.links[step.link], thing, step.toward)
-}
-
-// Why this link takes you from one thing to the other.
-pub fn thought(link: Link, thing: Str, toward: Str) -> Text {
-  match link.origin {
+  match guilty.links[step.link].origin {
     :memory(text) => text
-    :answer(at) =>
-      "Your answer to question {at + 1} tied {unicode.upper(thing)} to {unicode.upper(toward)}."
+    :answer(at) => "Your answer to question {at + 1} tied {unicode.upper(thing)} to {unicode.upper(step.toward)}."
   }
 }
 
@@ -92,7 +86,7 @@ pub fn answered(session: Interview) -> List<Text> {
 
   at = session.transcript.size - 1
   exchange = session.transcript[at]
-  var lines = exchange.said.filter(reading => reading.level > 0).map(gauge)
+  var lines = exchange.said.filter(reading => reading.level > 0).map(reading => gauge(reading))
   now = session.mind_now()
   warmed = exchange.readings().filter(reading => now.level(reading.thing) > reading.level)
   if not warmed.is_empty() {

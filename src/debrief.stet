@@ -1,0 +1,76 @@
+// Afterward, why the needle moved: each reading as a chain of associations back to the cake.
+import printf
+import unicode
+import ./interview { Interview }
+import ./mind { secret_level }
+import ./screen { gauge, paragraph }
+import ./transcript { Reading }
+
+pub const invitation =
+  "To see why it moved, type a question's number, or 'all'. Anything else leaves."
+
+// The highest reading of each exchange.
+pub fn chart(session: Interview) -> List<Text> {
+  var lines: List<Text> = ["", "=== THE CHART ===", ""]
+  for at, exchange in session.transcript {
+    top = exchange.readings().max_by(reading => reading.level) else panic("a question has a word")
+    lines.push(gauge(top, label: "{at + 1}."))
+  }
+
+  lines
+}
+
+// Returns none if the player didn't ask for an explanation.
+pub fn respond(session: Interview, request: Str) -> List<Text>? {
+  count = session.transcript.size
+  if request.lower_ascii() == "all" {
+    return List.filled_by(count, at => explain_exchange(session, at)).flat_map(lines => lines)
+  }
+
+  number = try request.to_int()
+  if 1 <= number <= count {
+    explain_exchange(session, number - 1)
+  } else {
+    ["There was no question {number}."]
+  }
+}
+
+fn explain_exchange(session: Interview, at: Size) -> List<Text> {
+  exchange = session.transcript[at]
+  var lines: List<Text> = ["", "--- Question {at + 1} ---"]
+  if exchange.peak() == 0 {
+    return lines + ["Nothing in it led to the cake, at the time."]
+  }
+
+  for (speaker, readings) in [("He", exchange.asked), ("You", exchange.said)] {
+    for reading in readings.filter(each => each.level > 0) {
+      lines += explain_reading(session, at, speaker, reading)
+    }
+  }
+
+  lines
+}
+
+fn explain_reading(session: Interview, at: Size, speaker: Str, reading: Reading) -> List<Text> {
+  heading = "{speaker} said {unicode.upper(reading.thing)}, and the needle read {reading.level}."
+  var lines: List<Text> = [heading], thing = reading.thing, level = reading.level
+  for step in reverse session.explain(at, reading).steps {
+    link = session.minds[at].links[step.link]
+    why = match link.origin {
+      :memory(thought) => thought
+      :answer(when) => {
+        answer = printf.replace_control_chars(session.transcript[when].answer)
+        "You tied them together at question {when + 1}: \"{answer}\""
+      }
+    }
+
+    nearer = level + link.gap
+    lines.push("  {unicode.upper(thing)} {level} -> {unicode.upper(step.toward)} {nearer}")
+    lines += paragraph("      ", why)
+    thing = step.toward
+    level = nearer
+  }
+
+  if reading.level == secret_level { lines.push("  That is the secret itself.") }
+  lines
+}
