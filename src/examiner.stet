@@ -60,27 +60,37 @@ fn next_on_list(so_far: [Exchange]) -> Lead {
 // Goes through the choices as the interview goes on, so that he seldom repeats himself.
 fn vary(choices: [Str], turn: Size) -> Text { choices[turn % choices.size] }
 
-// What he makes of the last exchange.
+// What he makes of an exchange.
+type Impression = alarming | silent | long_winded | promising | dull
+
+fn impression(exchange: Exchange) -> Impression {
+  if exchange.peak() == pin_level { return :alarming }
+  if exchange.answer.is_blank() { return :silent }
+  if exchange.mentions.size > 6 { return :long_winded }
+  if exchange.peak() >= jump_level { :promising } else { :dull }
+}
+
 fn remark(so_far: [Exchange]) -> Text {
   last = so_far.last() else return "Just relax. These are only words."
-  turn = so_far.size
-  if last.peak() == pin_level {
-    return vary(["Good heavens. That was a new needle.", "I have never heard it go 'ting'."], turn)
+  choices: List<Str> = match impression(last) {
+    :alarming => ["Good heavens. That was a new needle.", "I have never heard it go 'ting'."]
+    :silent => ["Subject says nothing.", "Subject looks at the door.", "Subject swallows."]
+    :long_winded => ["Slower, please, I have only the one pencil.", "I shall put 'et cetera'."]
+    :promising => [
+      "Well, well.",
+      "Pay no attention to the ink.",
+      "I shall just underline that.",
+      "Mm.",
+      "You seem to be steaming slightly.",
+      "That is only the machine settling.",
+      "I may need more paper.",
+      "Do let go of the chair.",
+      "Mother always said that I would meet interesting people.",
+    ]
+    :dull => ["I see.", "Pity.", "Nothing there.", "Quite.", "Thank you."]
   }
 
-  if last.answer.is_blank() {
-    return vary(["Subject says nothing.", "Subject looks at the door.", "Subject swallows."], turn)
-  }
-
-  if last.mentions.size > 6 { return "Slower, please, I have only the one pencil." }
-  if last.peak() >= jump_level {
-    vary(
-      ["Mm.", "I shall just underline that.", "Well, well.", "Pay no attention to the ink."],
-      turn,
-    )
-  } else {
-    vary(["Quite.", "I see.", "Nothing there.", "Thank you.", "Pity."], turn)
-  }
+  vary(choices, so_far[..so_far.size - 1].count(each => impression(each) == impression(last)))
 }
 
 // How he gets from there to the next topic.

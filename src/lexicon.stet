@@ -31,19 +31,19 @@ fn all_senses() -> Map<Text, Sense> {
 
 // Animals count, since they can keep a lookout.
 const people = """
-  accountant alpaca aunt baby badger baker bear bee bishop boss brother butler cat chicken child
-  clown colleague courier cousin cow dad daughter dentist doctor dog donkey duck elephant father
-  ferret fox friend ghost goat goldfish goose grandfather grandma grandmother grandpa granny hamster
-  hedgehog horse husband intern janitor king landlord lawyer llama manager milkman mom monkey mother
-  mouse mum neighbor neighbour nephew niece nun otter owl parrot penguin pig pigeon pirate plumber
-  policeman pony postman queen rabbit receptionist sheep sister son squirrel swan teacher tortoise
-  uncle vicar walrus wasp weasel wife
+  accountant alpaca aunt baby badger baker bear bee bishop boss brother butler butterfly cat chicken
+  child clown colleague courier cousin cow dad daughter dentist doctor dog donkey duck elephant
+  father ferret fox friend ghost goat goldfish goose grandfather grandma grandmother grandpa granny
+  hamster hedgehog horse husband intern janitor king landlord lawyer llama manager milkman mom
+  monkey mother mouse mum neighbor neighbour nephew niece nun otter owl parrot penguin pig pigeon
+  pirate plumber policeman pony postman queen rabbit receptionist sheep sister son squirrel swan
+  teacher thief tortoise uncle vicar walrus wasp weasel wife
   """
 
 const names = """
-  alice barry bob brenda brian carol colin dave derek doris fred gary gerald graham janet jim john
-  karen keith kevin linda margaret mary maureen mike nigel paddington paul peter sandra sarah steve
-  susan tom trevor
+  alfred alice barry billy bob brenda brian carol colin dave derek doris emily fred gary gerald
+  graham janet jim john karen keith kelly kevin lily linda margaret mary maureen mike mildred molly
+  nigel paddington paul peter polly sally sandra sarah steve susan tom trevor winifred
   """
 
 const places = """
@@ -59,19 +59,20 @@ const place_names = """
   """
 
 const tools = """
-  accordion axe bagpipes banjo bicycle broom bucket canoe catapult chainsaw crowbar forklift fork
-  hammer harpoon kazoo kettle knife ladder ladle lawnmower magnet mop pencil piano protractor rope
-  ruler scissors shoehorn shovel spade spanner spatula spoon toaster toothbrush tractor trombone
-  trowel trumpet tuba tweezers violin wheelbarrow whisk
+  accordion axe bagpipes banjo bassoon bicycle broom bucket canoe catapult chainsaw crowbar flute
+  fork forklift guitar hammer harpoon kazoo kettle knife ladder ladle lawnmower magnet mop pencil
+  piano protractor rope ruler scissors shoehorn shovel spade spanner spatula spoon toaster
+  toothbrush tractor trombone trowel trumpet tuba tweezers violin wheelbarrow whisk
   """
 
 const objects = """
-  apple bacon banana bath bed beer birthday biscuit boat book bread breakfast bus butter cake car
-  carpet cereal cheese chocolate coffee coins computer cookie crumbs custard desk diet dinner egg
-  family fern fish football gateau golf gravy hat holiday honey icing jam jar jelly lemon lunch
-  marmalade milk money music orange oven pie pizza plate porridge potato printer prize pudding rain
-  ribbon sandwich sausage slice sock soup sponge stapler sugar tea television toast traffic train
-  trophy trousers turnip umbrella weather wedding wine
+  apple bacon banana bath bed beer belly birthday biscuit boat book bread breakfast brolly bus
+  butter cake car carpet cereal cheese cheesecake chocolate coffee coins computer cookie crumbs
+  cupcake custard desk dessert diet dinner egg family fern fish football frosting gateau golf gravy
+  hat holiday holly honey icing jam jar jelly lemon lolly lunch marmalade milk money music orange
+  oven paperwork pie pizza plate porridge potato printer prize pudding rain ribbon sandwich sausage
+  seaweed slice sock soup sponge stapler sugar tea television theft toast traffic train trophy
+  trousers turnip tweed umbrella weather wedding wine
   """
 
 const object_names = "christmas monday tuesday wednesday thursday friday saturday sunday"

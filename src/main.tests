@@ -78,3 +78,9 @@ test "afterward you can ask why, until you leave" with scenarios {
     expect not output.contains("Nothing in it") and output.ends_with("--seed 1.\n")
   })
 }
+
+test "you're told when an answer wasted a jump" with scenarios {
+  with_game(() => {
+    expect played(["No.", "No.", "A turnip."]).count("You named nothing") == 1
+  })
+}

@@ -94,6 +94,14 @@ fn lasting_links() -> List<Link> {
     memory("friday", secret, 30, "It was Friday. It took eleven minutes."),
     memory("birthday", secret, 32, "There is only one thing that people eat on birthdays."),
     memory("plate", secret, 26, "You licked the plate, and filed it under P."),
+    memory("frosting", "icing", 2, "That is only icing with an accent."),
+    memory("cupcake", secret, 28, "If only it had been."),
+    memory("cheesecake", secret, 30, "The second half of that word is the trouble."),
+    memory("dessert", secret, 36, "Strictly speaking, it was a main course."),
+    memory("theft", secret, 44, "Is it theft if it never left the building?"),
+    memory("thief", "theft", 4, "You prefer 'enthusiast'."),
+    memory("office", secret, 74, "It belonged to the whole office, so partly to you."),
+    memory("baker", "maureen", 10, "Maureen has been called a born baker."),
     memory("oven", "sponge", 34, "Ovens are where sponge comes from."),
     memory("bath", "sponge", 50, "You have not been able to look your bath sponge in the eye."),
     memory("trophy", "prize", 22, "The trophy was presented to an empty stand."),

@@ -41,8 +41,9 @@ pub fn opening(afternoon: Afternoon) -> List<Text> {
 pub fn help() -> List<Text> {
   advice = "The needle jumps at any word that lies near the cake in your mind, and he follows the "
     + "jumps. But whatever you mention in an answer gets linked to the rest of it, and to his "
-    + "question. So when the needle jumps, bring up a llama, an aunt or a shed. Keep him away from "
-    + "the cake, and give him a better story."
+    + "question. So when the needle jumps, bring up a turnip. He drops a false trail as it cools, "
+    + "so warm it with a word that has jumped already. Keep him off the cake, and give him a "
+    + "better story: a place, an implement and an accomplice."
   paragraph("", advice)
     + ["", "Type your answers. /mind shows your nerves, /help shows this, and /quit flees."]
 }
@@ -92,6 +93,8 @@ pub fn answered(session: Interview) -> List<Text> {
   if not warmed.is_empty() {
     things = Set.of(warmed.map(reading => reading.thing)).keys()
     lines += thinks("Your nerves spread to {with_levels(now, things)}.")
+  } else if exchange.said.is_empty() and exchange.peak() >= jump_level {
+    lines += thinks("You named nothing, so your nerves have nowhere to go.")
   }
 
   lines

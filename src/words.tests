@@ -26,12 +26,16 @@ test "a singular and its plural are one thing" {
 }
 
 test "the words before an unknown thing say what it is" {
-  expect kinds("I was in the gazebo with Mildred, using a theremin")
-    == "gazebo:place mildred:person theremin:tool"
+  expect kinds("I was in the gazebo with Hortense, using a theremin")
+    == "gazebo:place hortense:person theremin:tool"
   expect kinds("my enormous old wombat") == "enormous:stray wombat:object"
   expect kinds("my enormous wombat juggles, in Ipswich").ends_with("ipswich:place")
   expect kinds("wobble, the wobble") == "wobble:object"
   expect kinds("I SAID WOBBLE") == "wobble:stray"
+}
+
+test "a noun that ends like a verb or an adverb is still a thing" {
+  expect things("Emily quietly hoarded seaweed, and so did Ethelred") == "emily seaweed ethelred"
 }
 
 test "other languages keep their words whole" {
