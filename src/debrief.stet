@@ -9,6 +9,8 @@ import ./transcript { Reading }
 pub const invitation =
   "To see why it moved, type a question's number, or 'all'. Anything else leaves."
 
+const max_excerpt_bytes = 200
+
 // The highest reading of each exchange.
 pub fn chart(session: Interview) -> List<Text> {
   var lines: List<Text> = ["", "=== THE CHART ===", ""]
@@ -59,7 +61,7 @@ fn explain_reading(session: Interview, at: Size, speaker: Str, reading: Reading)
     why = match link.origin {
       :memory(thought) => thought
       :answer(when) => {
-        answer = printf.replace_control_chars(session.transcript[when].answer)
+        answer = excerpt(session.transcript[when].answer)
         "You tied them together at question {when + 1}: \"{answer}\""
       }
     }
@@ -73,4 +75,10 @@ fn explain_reading(session: Interview, at: Size, speaker: Str, reading: Reading)
 
   if reading.level == secret_level { lines.push("  That is the secret itself.") }
   lines
+}
+
+// An answer is quoted once for each thing that it links, so a long one has to be cut short.
+fn excerpt(answer: Str) -> Text {
+  start = printf.replace_control_chars(answer.first_bytes(max_excerpt_bytes))
+  if answer.size > max_excerpt_bytes { "{start}..." } else { start }
 }
