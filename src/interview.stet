@@ -13,6 +13,11 @@ pub type Interview {
   claim every at, exchange in @transcript {
     examiner.next_question(@transcript[..at]) == exchange.question
   }
+  // The needle is read at every word that he stresses, and at every thing that you mention.
+  claim every exchange in @transcript {
+    exchange.asked.map(reading => reading.thing) == exchange.question.stressed
+      and exchange.said.map(reading => reading.thing) == exchange.mentions.map(each => each.thing)
+  }
   // Each reading is of your mind as it was before that answer.
   claim every at, exchange in @transcript { are_true(exchange.asked, @minds[at]) }
   claim every at, exchange in @transcript { are_true(exchange.said, @minds[at]) }
@@ -69,6 +74,8 @@ pub fn Interview.answer(edit self, answer: Str) {
 // An answer ties what it mentions together, and to the word in the question that struck you most.
 fn link_from(exchange: Exchange, at: Size) -> Link {
   claim every reading in exchange.said { result.things.has(reading.thing) }
+  claim exchange.asked.is_empty() or exchange.asked.any(each => result.things.has(each.thing))
+  claim result.gap <= 40
   claim every thing in result.things {
     exchange.said.any(reading => reading.thing == thing)
       or exchange.asked.any(reading => reading.thing == thing)
