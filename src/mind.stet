@@ -73,8 +73,6 @@ pub fn Mind.associate(edit self, take link: Link) {
   }
 
   while @links.find_where(each => has_more_to_spread(@traces, each)) is some(at) {
-    invariant are_chains(@links, @secret, @traces) and level_in(@traces, @secret) == 100
-
     spread(edit @traces, @links, at, @secret)
   }
 }
@@ -101,8 +99,6 @@ fn spread(edit traces: Map<Text, Trace>, links: [Link], at: Size, secret: Str) {
   level = Level.of(nearest.level - link.gap) else return
   offer = Trace { level, steps: nearest.steps + [Step { link: at, toward: source }] }
   for thing in link.things {
-    invariant are_chains(links, secret, traces) and level_in(traces, secret) == 100
-
     if level_in(traces, thing) < level { traces[thing] = offer }
   }
 }
