@@ -12,3 +12,20 @@
 4. The needle plays fair. It shows the strongest chain from a word to the cake, and lies still if there's none.
 5. My answer links the things that I mention, so that nervousness spreads among them. It links nothing else.
 6. Whatever I type, the interview ends in a theory, and he only accuses me of things that made the needle jump.
+
+## Other rules
+- The cake reads 100, and each link takes its gap off that. A reading of 30 or more is a jump.
+- The needle is read at the words that the examiner stresses, in capitals, and at each thing in your answer. An answer is read before its own link is made.
+- A thing is one word. Case, possessives and simple plurals are ignored, and so are numbers, small talk, and most words that end in -ly or -ed. "Not the cake" still mentions the cake.
+- An answer's link has a gap of 8 for up to five things, counting the question's word. Each further thing adds 4, up to 40. If he stressed several words, the answer links to the one that read highest.
+- For ten questions he takes his strongest lead: a card that's related to a jump, a word of yours that jumped, or the last noun of an answer given during a jump. Leads fade by 3 a question, and yours start 4 higher. With no lead, he goes down his list. He asks about no topic twice in these ten.
+- After two of your topics in a row he goes back to his cards, unless a word of yours hit the pin.
+- The last three questions are line-ups of places, implements and individuals. He adds up to two of yours to each, from the exchanges that read highest.
+- His theory takes the most suspicious jump of each kind. Suspicion is the reading, plus 4 for each other jump at that thing, plus 10 for an object that isn't on his cards. Hitting the pin outweighs everything.
+- Naming the gateau or the sponge counts as naming the cake.
+- A blank line is a silent answer. A line that starts with `/` is never an answer, and an unknown command shows the help.
+- `/quit`, or the end of the input, is fleeing. He still writes up what he has seen, including the reading at the question that you left.
+- The seed picks the place, the implement, the witness and the trail from marmalade to the cake. Nothing else is random.
+- When the input isn't a terminal, each line is echoed, so the output reads as a transcript.
+- An explanation quotes only the first 200 bytes of an answer.
+- The exit code is 0 for every ending, and 2 for a bad option or input that can't be read.
