@@ -13,6 +13,10 @@ pub type Interview {
   claim every at, exchange in @transcript {
     examiner.next_question(@transcript[..at]) == exchange.question
   }
+  // The things in each answer come from its words and the transcript before it.
+  claim every at, exchange in @transcript {
+    words.mentions_in(exchange.answer, things_heard(@transcript[..at])) == exchange.mentions
+  }
   // The needle is read at every word that he stresses, and at every thing that you mention.
   claim every exchange in @transcript {
     exchange.asked.map(reading => reading.thing) == exchange.question.stressed
@@ -27,6 +31,8 @@ spec fn are_true(readings: [Reading], then: Mind) -> Bool {
 }
 
 pub fn Interview.new(take guilty: Mind) -> Interview {
+  claim result.transcript.is_empty() and identical(result.mind_now(), old guilty)
+
   Interview { transcript: [], minds: [guilty] }
 }
 
@@ -48,6 +54,9 @@ pub fn Interview.answer(edit self, answer: Str) {
   claim @transcript.size == old @transcript.size + 1
   claim @transcript[..old @transcript.size] == old @transcript
   claim identical(@minds[..old @minds.size], old @minds)
+
+  // He hears just what was typed.
+  claim @transcript[old @transcript.size].answer == answer
 
   // The mind gains the link that this answer makes, and no other.
   claim @mind_now().secret == (old self).mind_now().secret
@@ -108,4 +117,20 @@ pub fn Interview.explain(self, at: Size, reading: Reading) -> Trace {
   }
 
   @minds[at].trace(reading.thing)
+}
+
+// The examiner can't read your mind. Whatever is on two people's minds, if they give the same
+// answers and the needle reads the same, then he ends up with the same transcript of each.
+pub proof fn only_the_needle_tells(a: Interview, b: Interview, count: Size) {
+  require count <= a.transcript.size and count <= b.transcript.size
+  require every at in 0..count { looks_alike(a.transcript[at], b.transcript[at]) }
+  claim a.transcript[..count] == b.transcript[..count]
+
+  if count > 0 { only_the_needle_tells(a, b, count - 1) }
+}
+
+spec fn looks_alike(a: Exchange, b: Exchange) -> Bool {
+  a.answer == b.answer
+    and a.asked.map(reading => reading.level) == b.asked.map(reading => reading.level)
+    and a.said.map(reading => reading.level) == b.said.map(reading => reading.level)
 }

@@ -38,3 +38,8 @@ test "the interview has thirteen questions, whatever is said" (answer: Text) {
   while session.question() is not none { session.answer(answer) }
   expect session.transcript.size == 13
 }
+
+test "a plural is the same thing as a word from an earlier answer" {
+  expect after(["", "A wombat.", "Wombats!"]).transcript[2].said
+    == [Reading { thing: "wombat", level: 50 }]
+}

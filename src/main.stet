@@ -15,6 +15,14 @@ data Options {
 
 Options is cli.Cli { seed as "--seed N" }
 
+// He hears the line that was just typed, or silence if you left. A command is never an answer.
+claim before Interview.answer(_, answer) {
+  last read_reply returned reply and answer == (reply else "") and not answer.starts_with("/")
+}
+
+// The question on the screen is the one that he chose.
+claim before screen.asking(session, question) { session.question() == question }
+
 fn show(lines: [Text]) {
   for line in lines { Console.print(line) }
 }

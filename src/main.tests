@@ -1,5 +1,8 @@
 // These tests run the real main on a simulated machine.
 import server/scenarios { becomes_true, run_command, start_command }
+import ./players { Answers, sat_through, typed }
+import ./report
+import ./theory
 
 fn with_game(scene: fn()) { scenarios.run(main, autostart: false, scene) }
 
@@ -82,5 +85,24 @@ test "afterward you can ask why, until you leave" with scenarios {
 test "you're told when an answer wasted a jump" with scenarios {
   with_game(() => {
     expect played(["No.", "No.", "A turnip."]).count("You named nothing") == 1
+  })
+}
+
+fn unwrapped(text: Str) -> Text { text.words().list().join(" ") }
+
+test "all that he says and writes is what the transcript gives" (seed: Int, answers: Answers)
+    with scenarios {
+  with_game(() => {
+    so_far = sat_through(Afternoon.from_seed(seed), answers).transcript
+    output = unwrapped(played(answers.map(answer => typed(answer)).map(line => line[..]), seed))
+    for at, exchange in so_far {
+      gauges = exchange.asked.map(reading => screen.gauge(reading)).join(" ")
+      expect output.contains(
+        unwrapped("{at + 1} of 13 --- PELL: {exchange.question.text} {gauges}")
+      )
+    }
+
+    paragraphs = report.write_up(so_far, theory.form_theory(so_far)).join(" ")
+    expect output.contains(unwrapped("(Second Class) === {paragraphs} ==="))
   })
 }

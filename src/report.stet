@@ -5,6 +5,9 @@ import ./transcript { Exchange, Glossary, Reading }
 
 // Returns the report's paragraphs.
 pub fn write_up(so_far: [Exchange], found: Theory) -> List<Text> uses nothing {
+  // Its caller knows what really happened, and mustn't improve his theory.
+  proved require found == theory.form_theory(so_far)
+
   if found.evidence().is_empty() {
     return ["The needle never jumped. Either the subject is innocent or it was not plugged in."]
   }
