@@ -25,6 +25,11 @@ pub type Interview {
   // Each reading is of your mind as it was before that answer.
   claim every at, exchange in @transcript { are_true(exchange.asked, @minds[at]) }
   claim every at, exchange in @transcript { are_true(exchange.said, @minds[at]) }
+  // From one question to the next, your mind gains the link that your answer made, and no other.
+  claim every at, exchange in @transcript {
+    @minds[at + 1].secret == @minds[at].secret
+      and @minds[at + 1].links == @minds[at].links + [link_from(exchange, at)]
+  }
 
 spec fn are_true(readings: [Reading], then: Mind) -> Bool {
   every reading in readings { reading.level == then.level(reading.thing) }
@@ -82,13 +87,25 @@ pub fn Interview.answer(edit self, answer: Str) {
 
 // An answer ties what it mentions together, and to the word in the question that struck you most.
 fn link_from(exchange: Exchange, at: Size) -> Link {
+  claim result.origin == :answer(at)
   claim every reading in exchange.said { result.things.has(reading.thing) }
   claim exchange.asked.is_empty() or exchange.asked.any(each => result.things.has(each.thing))
-  claim result.gap <= 40
   claim every thing in result.things {
     exchange.said.any(reading => reading.thing == thing)
       or exchange.asked.any(reading => reading.thing == thing)
   }
+
+  // Of his words it adds just the one that read highest, and counts it once.
+  claim every top, topic in exchange.asked {
+    if is_first_highest(exchange.asked, top) {
+      mentioned = exchange.said.map(reading => reading.thing)
+      result.things
+        == if mentioned.has(topic.thing) { mentioned } else { mentioned + [topic.thing] }
+    }
+  }
+
+  // The gap is 8 for up to five things. Each further thing adds 4, up to 40.
+  claim result.gap == min(8 + 4 * max(result.things.size - 5, 0), 40)
 
   var things = exchange.said.map(reading => reading.thing)
   if exchange.asked.max_by(reading => reading.level) is some(topic) {
@@ -96,6 +113,13 @@ fn link_from(exchange: Exchange, at: Size) -> Link {
   }
 
   Link { things, gap: gap_among(things.size), origin: :answer(at) }
+}
+
+spec fn is_first_highest(readings: [Reading], top: Int) -> Bool {
+  highest = readings.get(top) else return false
+  every at, other in readings {
+    if at < top { other.level < highest.level } else { other.level <= highest.level }
+  }
 }
 
 // Up to five things link tightly. Rambling spreads your nerves thinner.

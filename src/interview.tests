@@ -33,6 +33,15 @@ test "rambling spreads less to each thing" {
   }
 }
 
+test "an answer to a line-up links to the word that read highest, and to no other" {
+  truth = Afternoon { hideout: :lift, cutlery: :ruler, witness: :pigeon, blunder: :hid_swan }
+  var session = Interview.new(truth.guilty_mind())
+  for answer in List.filled(10, "No.") + ["A llama."] { session.answer(answer) }
+  expect ["llama", "basement", "cupboard", "lift", "roof"].map(
+    each => session.mind_now().level(each)
+  ) == [58, 0, 0, 66, 0]
+}
+
 test "the interview has thirteen questions, whatever is said" (answer: Text) {
   var session = after([])
   while session.question() is not none { session.answer(answer) }

@@ -143,3 +143,33 @@ pub proof fn no_chain_is_stronger(mind: Mind, thing: Str, level: Int, steps: [St
     no_chain_is_stronger(mind, step.toward, nearer, steps[..steps.size - 1])
   }
 }
+
+// New links never calm anything.
+pub proof fn nothing_is_calmed(earlier: Mind, later: Mind, thing: Str) {
+  require earlier.secret == later.secret and earlier.links.is_prefix_of(later.links)
+  claim later.level(thing) >= earlier.level(thing)
+
+  if earlier.traces.get(thing) is some(trace) {
+    chain_survives(earlier.links, later.links, later.secret, thing, trace.level, trace.steps)
+    no_chain_is_stronger(later, thing, trace.level, trace.steps)
+  }
+}
+
+// An innocent word never reads as high as the secret.
+pub proof fn only_the_secret_reads_100(mind: Mind, thing: Str) {
+  claim (mind.level(thing) == 100) == (thing == mind.secret)
+
+  if mind.traces.get(thing) is some(trace) {
+    each_step_loses(mind.links, mind.secret, thing, trace.level, trace.steps)
+  }
+}
+
+proof fn each_step_loses(links: [Link], secret: Str, thing: Str, level: Int, steps: [Step]) {
+  require is_chain(links, secret, thing, level, steps)
+  claim level <= 100 - steps.size
+
+  if steps.last() is some(step) {
+    nearer = level + links[step.link].gap
+    each_step_loses(links, secret, step.toward, nearer, steps[..steps.size - 1])
+  }
+}
