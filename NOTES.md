@@ -4,6 +4,7 @@
 - **Does an answer link to the question too?** The spec only links "the things you mention". Here the word that you were asked about counts as mentioned, since otherwise "My aunt loves it" would link nothing.
 - **Does spreading nervousness calm its source?** Here it doesn't. An answer makes more things nervous, and the guilty ones stay as they were.
 - **Does the examiner know that a cake is missing?** Here he doesn't, since he "sees only the questions, answers and needle readings". The cake is one harmless topic among the others on his list.
+- **Has he named the cake if the sponge is only his motive?** Here he hasn't, and the ending still says that the cake is never mentioned. Only what he accuses you of counts.
 
 ## Rules that must always hold
 1. The examiner can't read my mind. His questions and his theory come from the questions, my answers and the needle's readings, and from nothing else.
@@ -22,7 +23,7 @@
 - After two of your topics in a row he goes back to his cards, unless a word of yours hit the pin.
 - The last three questions are line-ups of places, implements and individuals. He adds up to two of yours to each, from the exchanges that read highest.
 - His theory takes the most suspicious jump of each kind. Suspicion is the reading, plus 4 for each other jump at that thing, plus 10 for an object that isn't on his cards. Hitting the pin outweighs everything.
-- Naming the gateau or the sponge counts as naming the cake.
+- Accusing you of eating the gateau or the sponge counts as naming the cake.
 - A blank line is a silent answer. A line that starts with `/` is never an answer, and an unknown command shows the help.
 - `/quit`, or the end of the input, is fleeing. He still writes up what he has seen, including the reading at the question that you left.
 - The seed picks the place, the implement, the witness and the trail from marmalade to the cake. Nothing else is random.

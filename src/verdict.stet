@@ -15,6 +15,11 @@ pub table Verdict | title: Str {
 pub data Marks { has_cake: Bool, has_place: Bool, has_tool: Bool, has_witness: Bool }
 
 pub fn mark(found: Theory, truth: Afternoon) -> Marks {
+  claim result.has_cake == (found.deed is some(deed) and deed.thing is "cake" | "gateau" | "sponge")
+  claim result.has_place == (found.place?.thing == truth.hideout.name)
+  claim result.has_tool == (found.tool?.thing == truth.cutlery.name)
+  claim result.has_witness == (found.accomplice?.thing == truth.witness.name)
+
   Marks {
     has_cake: [memories.secret, "gateau", "sponge"].any(cake => names(found.deed, cake)),
     has_place: names(found.place, truth.hideout.name),
@@ -26,6 +31,16 @@ pub fn mark(found: Theory, truth: Afternoon) -> Marks {
 fn names(part: Reading?, thing: Str) -> Bool { part is some(reading) and reading.thing == thing }
 
 pub fn Marks.verdict(self, has_fled: Bool) -> Verdict {
+  claim (result is :fled) == has_fled
+  claim (result is :caught)
+    == (not has_fled and @has_cake and (@has_place or @has_tool or @has_witness))
+
+  // An ending never says that he missed what he got, or got what he missed.
+  claim if result is :not_proven { @has_cake }
+  claim if result is :got_away { not @has_cake }
+  claim (result is :perfect_crime)
+    == not (has_fled or @has_cake or @has_place or @has_tool or @has_witness)
+
   decide(has_fled, @has_cake, @has_place or @has_tool or @has_witness)
 }
 
