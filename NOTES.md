@@ -22,7 +22,7 @@
 - For ten questions he takes his strongest lead: a card that's related to a jump, a word of yours that jumped, or the last noun of an answer given during a jump. Leads fade by 3 a question, and yours start 4 higher. With no lead, he goes down his list. He asks about no topic twice in these ten.
 - After two of your topics in a row he goes back to his cards, unless a word of yours hit the pin.
 - The last three questions are line-ups of places, implements and individuals. He adds up to two of yours to each, from the exchanges that read highest.
-- His theory takes the most suspicious jump of each kind. Suspicion is the reading, plus 4 for each other jump at that thing, plus 10 for an object that isn't on his cards. Hitting the pin outweighs everything.
+- His theory takes the most suspicious jump of each kind. Suspicion is the reading, plus 4 for each other jump at that thing, plus 10 for an object that isn't on his cards. Hitting the pin outweighs everything, and of equals he takes the earliest.
 - Accusing you of eating the gateau or the sponge counts as naming the cake.
 - A blank line is a silent answer. A line that starts with `/` is never an answer, and an unknown command shows the help.
 - `/quit`, or the end of the input, is fleeing. He still writes up what he has seen, including the reading at the question that you left.

@@ -29,6 +29,15 @@ pub fn form_theory(transcript: [Exchange]) -> Theory uses nothing {
   claim is_founded(result.place, transcript) and is_founded(result.tool, transcript)
   claim is_founded(result.accomplice, transcript)
 
+  // Each part is the most suspicious jump of its kind, and is only missing if there's no such jump.
+  spec jumps = jumps_in(transcript)
+  spec senses = Glossary.new(transcript)
+  claim is_best(result.deed, [:object, :stray], none, jumps, senses)
+  claim is_best(result.motive, [:object, :stray], result.deed?.thing, jumps, senses)
+  claim is_best(result.place, [:place], none, jumps, senses)
+  claim is_best(result.tool, [:tool], none, jumps, senses)
+  claim is_best(result.accomplice, [:person], none, jumps, senses)
+
   glossary = Glossary.new(transcript)
   suspects = ranked_jumps(transcript, glossary)
   deed = suspects.first_where(jump => is_loot(glossary.sense(jump.thing).kind))
@@ -48,10 +57,27 @@ fn is_loot(kind: Kind) -> Bool { kind is :object | :stray }
 // Every jump, with the most suspicious first. Nothing outweighs hitting the pin.
 fn ranked_jumps(transcript: [Exchange], glossary: Glossary) -> List<Reading> {
   claim every jump in result { is_founded(jump, transcript) }
+  claim is_permutation(result, jumps_in(transcript))
+  claim every i in 0..result.size {
+    every j in i..result.size {
+      not outweighs(result[j], result[i], jumps_in(transcript), glossary)
+    }
+  }
 
   jumps = transcript.flat_map(exchange => exchange.readings()).filter(each => each.is_jump())
   var counts = Map<Text, Int>()
-  for jump in jumps { counts.increment(jump.thing) }
+  for at, jump in jumps {
+    invariant every thing: Text {
+      (counts.get(thing) else 0) == jumps[..at].count(other => other.thing == thing)
+    }
+
+    counts.increment(jump.thing)
+  }
+
+  prove every jump in jumps {
+    counts.get(jump.thing) == jumps.count(other => other.thing == jump.thing)
+  }
+
   jumps.sorted_by(jump => {
     is_discovery = glossary.sense(jump.thing).kind is :object and Card.from_name(jump.thing) is none
     bonus = repeat_bonus * (counts[jump.thing] - 1) + if is_discovery { discovery_bonus } else { 0 }
@@ -63,4 +89,46 @@ spec fn is_founded(part: Reading?, transcript: [Exchange]) -> Bool {
   reading = part else return true
   reading.level >= 30
     and any exchange in transcript { exchange.asked.has(reading) or exchange.said.has(reading) }
+}
+
+spec fn jumps_in(transcript: [Exchange]) -> [Reading] {
+  transcript.flat_map(exchange => exchange.asked + exchange.said).filter(each => each.level >= 30)
+}
+
+// The numbers are written out, so that a slip in a constant above breaks the proof.
+spec fn suspicion(jump: Reading, jumps: [Reading], glossary: Glossary) -> Int {
+  others = jumps.count(other => other.thing == jump.thing) - 1
+  is_discovery = glossary.sense(jump.thing).kind is :object and Card.from_name(jump.thing) is none
+  jump.level + 4 * others + if is_discovery { 10 } else { 0 }
+}
+
+spec fn outweighs(a: Reading, b: Reading, jumps: [Reading], glossary: Glossary) -> Bool {
+  if (a.level == 100) != (b.level == 100) { return a.level == 100 }
+  suspicion(a, jumps, glossary) > suspicion(b, jumps, glossary)
+}
+
+// `taken` is a thing that already has another part in the theory.
+spec fn is_best(
+  part: Reading?,
+  kinds: [Kind],
+  taken: Text?,
+  jumps: [Reading],
+  glossary: Glossary,
+) -> Bool {
+  chosen = part else return every jump in jumps { not fits(jump, kinds, taken, glossary) }
+  fits(chosen, kinds, taken, glossary) and every jump in jumps {
+    if fits(jump, kinds, taken, glossary) { not outweighs(jump, chosen, jumps, glossary) }
+  }
+}
+
+spec fn fits(jump: Reading, kinds: [Kind], taken: Text?, glossary: Glossary) -> Bool {
+  kinds.has(glossary.sense(jump.thing).kind) and jump.thing != taken
+}
+
+// He overlooks no jump, whichever of you said the word.
+pub proof fn any_jump_gives_a_theory(transcript: [Exchange], exchange: Exchange, jump: Reading) {
+  require transcript.has(exchange) and jump.level >= 30
+  require exchange.asked.has(jump) or exchange.said.has(jump)
+  claim jumps_in(transcript).has(jump)
+  claim not form_theory(transcript).evidence().is_empty()
 }

@@ -1,5 +1,6 @@
 import ./interview { Interview }
 import ./memories { Afternoon }
+import ./transcript { Question }
 
 const truth = Afternoon { hideout: :roof, cutlery: :ruler, witness: :pigeon, blunder: :hid_swan }
 
@@ -36,4 +37,30 @@ test "an object of your own outweighs the card that it was linked to" {
   found = form_theory(session.transcript)
   expect found.deed == Reading { thing: "turnip", level: 50 }
   expect found.motive == Reading { thing: "marmalade", level: 58 }
+}
+
+// The deed, when he has asked about each of these things and got that reading.
+fn deed_after(readings: [(Str, Int)]) -> Text? {
+  so_far = readings.map(((thing, level)) => Exchange {
+    question: Question { purpose: :routine, text: "", stressed: [thing] },
+    asked: [Reading { thing, level }],
+    answer: "",
+    mentions: [],
+    said: [],
+  })
+
+  form_theory(so_far).deed?.thing
+}
+
+test deed_after {
+  [("jam", 29)]                           => none
+  [("jam", 30)]                           => "jam"
+  [("jam", 50), ("tea", 50)]              => "jam"
+  [("jam", 53), ("tea", 50), ("tea", 30)] => "tea"
+  [("jam", 55), ("tea", 50), ("tea", 30)] => "jam"
+  [("jam", 51), ("tea", 50), ("tea", 29)] => "jam"
+  [("jam", 59), ("turnip", 50)]           => "turnip"
+  [("jam", 61), ("turnip", 50)]           => "jam"
+  [("jam", 51), ("wobble", 50)]           => "jam"
+  [("turnip", 99), ("jam", 100)]          => "jam"
 }

@@ -11,7 +11,11 @@ pub const pin_level = 100
 
 pub data Reading { thing: Text, level: Int } where 0 <= level <= pin_level
 
-pub fn Reading.is_jump(self) -> Bool { @level >= jump_level }
+pub fn Reading.is_jump(self) -> Bool {
+  claim result == (@level >= 30)
+
+  @level >= jump_level
+}
 
 // Why the examiner asked.
 pub type Purpose =
