@@ -19,7 +19,7 @@
 - The needle is read at the words that the examiner stresses, in capitals, and at each thing in your answer. An answer is read before its own link is made.
 - A thing is one word. Case, possessives and simple plurals are ignored, and so are numbers, small talk, and most words that end in -ly or -ed. "Not the cake" still mentions the cake.
 - An answer's link has a gap of 8 for up to five things, counting the question's word. Each further thing adds 4, up to 40. If he stressed several words, the answer links to the one that read highest, or the first of equals.
-- For ten questions he takes his strongest lead: a card that's related to a jump, a word of yours that jumped, or the last noun of an answer given during a jump. Leads fade by 3 a question, and yours start 4 higher. With no lead, he goes down his list. He asks about no topic twice in these ten.
+- For ten questions he takes his strongest lead: a card that's related to a jump, a word of yours that jumped, or the last noun (failing that, the last word) of an answer given during a jump. Leads fade by 3 a question, yours start 4 higher, and of equals he takes the earliest. With no lead, he goes down his list. He asks about no topic twice in these ten.
 - After two of your topics in a row he goes back to his cards, unless a word of yours hit the pin.
 - The last three questions are line-ups of places, implements and individuals. He adds up to two of yours to each, from the exchanges that read highest.
 - His theory takes the most suspicious jump of each kind. Suspicion is the reading, plus 4 for each other jump at that thing, plus 10 for an object that isn't on his cards. Hitting the pin outweighs everything, and of equals he takes the earliest.

@@ -13,7 +13,13 @@ const guest_count = 2
 
 // Returns none when the interview is over.
 pub fn next_question(so_far: [Exchange]) -> Question? uses nothing {
-  claim (result is none) == (so_far.size >= question_count)
+  claim (result is none) == (so_far.size >= 13)
+
+  // Each of the first ten questions has one topic, which he hasn't asked about before.
+  claim if so_far.size < 10 and result is some(question) {
+    question.stressed.size == 1
+      and every earlier in so_far { not earlier.question.stressed.has(question.stressed[0]) }
+  }
 
   if so_far.size >= question_count { return none }
   first_line_up = question_count - LineUp.all.size

@@ -15,6 +15,11 @@ pub data Lead { thing: Text, purpose: Purpose, strength: Int }
 
 // Of equally strong leads, he takes the first.
 pub fn best_lead(so_far: [Exchange]) -> Lead? {
+  claim if result is some(lead) { not was_asked(so_far, lead.thing) }
+
+  // He has no hunches: without a jump, he has no lead.
+  claim result is none or any exchange in so_far { has_jump(exchange) }
+
   is_wary = is_out_of_patience(so_far)
   var open = List<Lead>()
   for at, exchange in so_far {
@@ -34,6 +39,8 @@ pub fn is_out_of_patience(so_far: [Exchange]) -> Bool {
 
 // `until_then` is the transcript up to the end of this exchange.
 fn leads_from(exchange: Exchange, until_then: [Exchange], is_wary: Bool) -> List<Lead> {
+  claim result.is_empty() or has_jump(exchange)
+
   jumps = exchange.readings().filter(reading => reading.is_jump())
   if jumps.is_empty() { return [] }
   var leads = List<Lead>()
@@ -68,4 +75,8 @@ fn volunteered(thing: Str, level: Int) -> Lead {
 fn most_striking(exchange: Exchange, until_then: [Exchange]) -> Text? {
   fresh = exchange.mentions.filter(mention => not was_asked(until_then, mention.thing))
   (fresh.last_where(mention => mention.sense.kind is not :stray) else fresh.last())?.thing
+}
+
+spec fn has_jump(exchange: Exchange) -> Bool {
+  any reading in exchange.asked + exchange.said { reading.level >= 30 }
 }

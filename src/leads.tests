@@ -1,0 +1,96 @@
+import ./lexicon { Sense }
+import ./players { Answers, sat_through }
+import ./memories { Afternoon }
+import ./transcript { Question, Reading }
+import ./words { Mention }
+
+// He asks about a topic and gets this reading. Then you say some things, each with its own.
+fn turn(topic: Str, level: Int, said: [(Str, Int)] = []) -> Exchange {
+  purpose: Purpose = if Card.from_name(topic) is none { :volunteered } else { :routine }
+  Exchange {
+    question: Question { purpose, text: "", stressed: [topic] },
+    asked: [Reading { thing: topic, level }],
+    answer: "",
+    mentions: said.map(((thing, _)) => Mention {
+      thing,
+      sense: lexicon.sense_of(thing) else Sense { kind: :stray },
+    }),
+    said: said.map(((thing, reading)) => Reading { thing, level: reading }),
+  }
+}
+
+fn topic(so_far: [Exchange]) -> Text? { best_lead(so_far)?.thing }
+
+test "a reading of 30 is a lead, and 29 isn't" {
+  expect topic([turn("traffic", 30)]) == "jam"
+  expect topic([turn("traffic", 29, [("llama", 29)])]) is none
+}
+
+test "leads fade by 3 a question, and of equals he takes the first" {
+  expect topic([turn("traffic", 53), turn("fern", 50)]) == "jam"
+  expect topic([turn("traffic", 52), turn("fern", 50)]) == "mouse"
+}
+
+test "your own leads start 4 higher" {
+  expect topic([turn("traffic", 57), turn("fern", 0, [("llama", 50)])]) == "jam"
+  expect topic([turn("traffic", 56), turn("fern", 0, [("llama", 50)])]) == "llama"
+}
+
+test "he takes the last noun of an answer during a jump, or else its last word" {
+  expect topic([turn("traffic", 50, [("llama", 0), ("tuba", 0), ("wobble", 0)])]) == "tuba"
+  expect topic([turn("traffic", 50, [("wibble", 0), ("wobble", 0)])]) == "wobble"
+  expect topic([turn("traffic", 50, [("llama", 0), ("traffic", 0)])]) == "llama"
+  expect topic([turn("traffic", 50, [("llama", 0), ("tuba", 0)]), turn("tuba", 0)]) == "jam"
+}
+
+test "after two of your topics, only the pin keeps him from his cards" {
+  led = [turn("traffic", 40), turn("llama", 0)]
+  expect topic(led + [turn("fern", 0, [("shed", 99)])]) == "shed"
+  expect topic(led + [turn("tuba", 0, [("shed", 99)])]) == "jam"
+  expect topic(led + [turn("tuba", 0, [("shed", 100)])]) == "shed"
+}
+
+// Every lead that NOTES.md gives him, with its strength. This shares nothing with `best_lead` but
+// the cards.
+fn modelled_leads(so_far: [Exchange]) -> List<(Text, Int)> {
+  topics = so_far.map(exchange => exchange.question.stressed[0])
+  is_wary =
+    so_far.size >= 2 and so_far.last_items(2).all(each => each.question.purpose is :volunteered)
+  var all = List<(Text, Int)>()
+  for at, exchange in so_far {
+    fade = 3 * (so_far.size - 1 - at)
+    jumps = (exchange.asked + exchange.said).filter(reading => reading.level >= 30)
+    peak = jumps.map(jump => jump.level).max() else continue
+    for word in exchange.said {
+      if word.level >= if is_wary { 100 } else { 30 } {
+        all.push((word.thing, word.level + 4 - fade))
+      }
+    }
+
+    fresh = exchange.mentions.filter(mention => not topics[..at + 1].has(mention.thing))
+    nouns = fresh.filter(mention => mention.sense.kind != :stray)
+    if not is_wary and (fresh + nouns).last() is some(last) {
+      all.push((last.thing, peak + 4 - fade))
+    }
+
+    for jump in jumps {
+      card = Card.from_name(jump.thing) else continue
+      for related in card.see_also() { all.push((related.name, jump.level - fade)) }
+    }
+  }
+
+  all.filter(((thing, _)) => not topics.has(thing))
+}
+
+test "for ten questions he takes his strongest lead, or else his next card" (
+  truth: Afternoon,
+  answers: Answers,
+) {
+  whole = sat_through(truth, answers).transcript
+  for at in 0..10 {
+    topics = whole[..at].map(exchange => exchange.question.stressed[0])
+    strongest = modelled_leads(whole[..at]).max_by(lead => lead.1)?.0
+    next_card = Card.all.map(card => "{card.name}").first_where(name => not topics.has(name))
+    expect whole[at].question.stressed.first() == (strongest else next_card)
+  }
+}
