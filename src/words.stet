@@ -68,7 +68,18 @@ fn clause_mentions(clause: Str) -> List<Mention> {
 
 fn words_of(clause: Str) -> List<Str> {
   parts = unicode.split_where(clause, c => not is_in_word(c))
-  parts.map(part => part.trim_chars("'")).filter(word => not word.is_empty())
+  parts.map(part => from_first_letter(part).trim_chars("'")).filter(word => not word.is_empty())
+}
+
+// A mark before the first letter belongs to something else, such as an emoji.
+fn from_first_letter(part: Str) -> Str {
+  var at = 0
+  for c in part.chars {
+    if unicode.is_letter(c) { break }
+    at += c.utf8_size()
+  }
+
+  part[at..]
 }
 
 // Many scripts write their vowels as marks.

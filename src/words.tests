@@ -42,6 +42,11 @@ test "other languages keep their words whole" {
   expect things("Café, cafe\u{301}; किताब 猫") == "café किताब 猫"
 }
 
+test "an emoji is no thing, and hides none" {
+  expect things(each("I ❤️ it", "1️⃣", "\u{301}", "'\u{FE0F}'")) == ""
+  expect things(each("I ❤️cake", "❤️'cake'", "cake❤️")) == "cake"
+}
+
 test "any text gives distinct things that are safe to print" (answer: Text) {
   found = mentions_in(answer, Set()).map(mention => mention.thing)
   expect Set.of(found).size == found.size
