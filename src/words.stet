@@ -11,7 +11,7 @@ pub fn mentions_in(answer: Str, heard: Set<Text>) -> List<Mention> {
   var found = Map<Text, Sense>()
   tidy = unicode.nfc(answer).replace("’", "'")
   for clause in unicode.split_where(tidy, c => c is '.' | '!' | '?' | ',' | ';' | ':') {
-    for mention in clause_mentions(clause) {
+    for mention in clause_mentions(clause, heard) {
       thing = number_forms(mention.thing).first_where(form => heard.has(form) or found.has(form))
         else mention.thing
       edit sense = found.get_or_insert(thing, mention.sense)
@@ -43,14 +43,14 @@ fn Hint.guess(self, is_capitalized: Bool) -> Sense {
   Sense { kind: if @kind is :place { :place } else { :person }, is_proper: true }
 }
 
-fn clause_mentions(clause: Str) -> List<Mention> {
+fn clause_mentions(clause: Str, heard: Set<Text>) -> List<Mention> {
   var mentions = List<Mention>(), hint = Hint {}, is_after_guess = false
   for at, typed in words_of(clause) {
     word = without_suffix(unicode.lower(typed))
     if lexicon.is_adjective(word) { continue }
     is_name = at > 0 and is_capitalized(typed)
     known = known_thing(word)
-    if known is none and names_nothing(word, is_name) {
+    if known is none and names_nothing(word, is_name, heard) {
       hint = (if is_after_guess { Hint {} } else { hint }).after(word)
       is_after_guess = false
       continue
@@ -93,10 +93,14 @@ fn is_capitalized(typed: Str) -> Bool {
   chars.size > 1 and unicode.is_upper(chars[0]) and not unicode.is_upper(chars[1])
 }
 
-// Makes "aunt's" into "aunt", and "they've" into "they".
+// Makes "aunt's" into "aunt", and "they'd've" into "they".
 fn without_suffix(word: Str) -> Text {
-  (stem, suffix) = word.cut_last('\'')
-  if (suffix else "") is "s" | "d" | "m" | "ll" | "re" | "ve" { stem } else { word }
+  var rest = word
+  while rest.cut_last('\'') is (stem, some("s" | "d" | "m" | "ll" | "re" | "ve")) {
+    rest = stem.trim_end_chars("'")
+  }
+
+  rest
 }
 
 fn known_thing(word: Str) -> Mention? {
@@ -108,11 +112,14 @@ fn known_thing(word: Str) -> Mention? {
   none
 }
 
-fn names_nothing(word: Str, is_name: Bool) -> Bool {
+fn names_nothing(word: Str, is_name: Bool, heard: Set<Text>) -> Bool {
   if lexicon.is_filler(word) or (word.size == 1 and word.is_ascii()) { return true }
   if is_name { return false }
   is_verb_or_adverb = word.size > 4 and (word.ends_with("ly") or word.ends_with("ed"))
-  is_verb_or_adverb or lexicon.is_filler(word.trim_suffix("s"))
+  is_doubtful = is_verb_or_adverb or lexicon.is_filler(word.trim_suffix("s"))
+
+  // Once "Ahmed" has been a name, it's still one at the start of a sentence.
+  is_doubtful and not number_forms(word).any(form => heard.has(form))
 }
 
 // The word itself, and then what its singular or its plural might be.

@@ -38,6 +38,22 @@ test "a noun that ends like a verb or an adverb is still a thing" {
   expect things("Emily quietly hoarded seaweed, and so did Ethelred") == "emily seaweed ethelred"
 }
 
+test "a name that has come up is a thing wherever it stands, and in any case" {
+  answer = each("Ahmed did it.", "ask ahmed", "ASK AHMED", "Ahmed's", "ahmeds")
+  expect mentions_in(answer, Set.of(["ahmed"])).map(mention => mention.thing) == ["ahmed"]
+}
+
+test "contractions come off, however many there are" {
+  expect things("I'd've hidden the cake's's") == "hidden cake"
+}
+
+test "whatever was found once is found again" (answer: Text) {
+  heard = Set.of(mentions_in(answer, Set()).map(mention => mention.thing))
+  for thing in heard {
+    expect mentions_in(thing, heard).map(mention => mention.thing) == [thing]
+  }
+}
+
 test "other languages keep their words whole" {
   expect things("Café, cafe\u{301}; किताब 猫") == "café किताब 猫"
 }
