@@ -28,5 +28,5 @@
 - `/quit`, or the end of the input, is fleeing. He still writes up what he has seen, including the reading at the question that you left.
 - The seed picks the place, the implement, the witness and the trail from marmalade to the cake. Nothing else is random.
 - When the input isn't a terminal, each line is echoed, so the output reads as a transcript.
-- An explanation quotes only the first 200 bytes of an answer.
+- An explanation quotes only the first 200 bytes of an answer or a word.
 - The exit code is 0 for every ending, and 2 for a bad option or input that can't be read.

@@ -54,7 +54,7 @@ fn explain_exchange(session: Interview, at: Size) -> List<Text> {
 }
 
 fn explain_reading(session: Interview, at: Size, speaker: Str, reading: Reading) -> List<Text> {
-  heading = "{speaker} said {unicode.upper(reading.thing)}, and the needle read {reading.level}."
+  heading = "{speaker} said {in_capitals(reading.thing)}, and the needle read {reading.level}."
   var lines: List<Text> = [heading], thing = reading.thing, level = reading.level
   for step in reverse session.explain(at, reading).steps {
     link = session.minds[at].links[step.link]
@@ -67,7 +67,7 @@ fn explain_reading(session: Interview, at: Size, speaker: Str, reading: Reading)
     }
 
     nearer = level + link.gap
-    lines.push("  {unicode.upper(thing)} {level} -> {unicode.upper(step.toward)} {nearer}")
+    lines.push("  {in_capitals(thing)} {level} -> {in_capitals(step.toward)} {nearer}")
     lines += paragraph("      ", why)
     thing = step.toward
     level = nearer
@@ -77,8 +77,10 @@ fn explain_reading(session: Interview, at: Size, speaker: Str, reading: Reading)
   lines
 }
 
-// An answer is quoted once for each thing that it links, so a long one has to be cut short.
-fn excerpt(answer: Str) -> Text {
-  start = printf.replace_control_chars(answer.first_bytes(max_excerpt_bytes))
-  if answer.size > max_excerpt_bytes { "{start}..." } else { start }
+fn in_capitals(thing: Str) -> Text { unicode.upper(excerpt(thing)) }
+
+// An answer or a word is quoted once for each thing that it links, so a long one is cut short.
+fn excerpt(text: Str) -> Text {
+  start = printf.replace_control_chars(text.first_bytes(max_excerpt_bytes))
+  if text.size > max_excerpt_bytes { "{start}..." } else { start }
 }

@@ -32,6 +32,13 @@ test "a request is a question's number, or all" {
   expect response(session, "ALL")?.count("--- Question") == 2
 }
 
+test "a long answer or word is cut short after 200 bytes" {
+  (size, ending) = each((200, ""), (201, "..."))
+  lines = respond(after(["No.", "z".repeat(size), "No."]), "3") else []
+  expect lines.has("  {"Z".repeat(200)}{ending} 50 -> MARMALADE 58")
+  expect lines.has("      \"{"z".repeat(200)}{ending}\"")
+}
+
 // A few words, so that answers often link the same things in new ways.
 type Word = cake | marmalade | weather | toast | llama | shed | tuba | roof | wobble
 

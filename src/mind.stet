@@ -21,6 +21,10 @@ pub data Step { link: Size, toward: Text }
 // leaves the thing.
 pub data Trace { level: Level, steps: List<Step> }
 
+// The things that a link warms share one trace, since a long answer may link thousands of them to
+// one very long word.
+type Traces = Map<Text, Frozen<Trace>>
+
 // These steps lead from the thing to the secret along real links, whose gaps leave just this level.
 pub spec fn is_chain(links: [Link], secret: Str, thing: Str, level: Int, steps: [Step]) -> Bool {
   step = steps.last() else return thing == secret and level == 100
@@ -33,7 +37,7 @@ pub spec fn is_chain(links: [Link], secret: Str, thing: Str, level: Int, steps: 
 pub type Mind {
   pub readonly secret: Text,
   pub readonly links: List<Link>,
-  traces: Map<Text, Trace>,  // A thing that isn't here reads 0.
+  traces: Traces,  // A thing that isn't here reads 0.
 }
   claim are_chains(@links, @secret, @traces)
   claim level_in(@traces, @secret) == 100
@@ -42,8 +46,8 @@ pub type Mind {
 pub fn Mind.new(secret: Str) -> Mind {
   claim result.secret == secret and result.links.is_empty()
 
-  var traces = Map<Text, Trace>()
-  traces[secret] = Trace { level: secret_level, steps: [] }
+  var traces: Traces = Map()
+  traces[secret] = Frozen.of(Trace { level: secret_level, steps: [] })
   Mind { secret, links: [], traces }
 }
 
@@ -53,7 +57,7 @@ pub fn Mind.trace(self, thing: Str) -> Trace {
   claim result.level == @level(thing)
   claim result.level == 0 or is_chain(@links, @secret, thing, result.level, result.steps)
 
-  @traces.get(thing) else Trace { level: 0, steps: [] }
+  @traces.get(thing)?.value else Trace { level: 0, steps: [] }
 }
 
 pub fn Mind.associate(edit self, take link: Link) {
@@ -77,9 +81,9 @@ pub fn Mind.associate(edit self, take link: Link) {
   }
 }
 
-fn level_in(traces: Map<Text, Trace>, thing: Str) -> Level { traces.get(thing)?.level else 0 }
+fn level_in(traces: Traces, thing: Str) -> Level { traces.get(thing)?.level else 0 }
 
-fn has_more_to_spread(traces: Map<Text, Trace>, link: Link) -> Bool {
+fn has_more_to_spread(traces: Traces, link: Link) -> Bool {
   claim result == not is_settled(traces, link)
 
   source = link.things.max_by(thing => level_in(traces, thing)) else return false
@@ -88,7 +92,7 @@ fn has_more_to_spread(traces: Map<Text, Trace>, link: Link) -> Bool {
 }
 
 // Passes the nervousness of a link's most nervous thing to the others.
-fn spread(edit traces: Map<Text, Trace>, links: [Link], at: Size, secret: Str) {
+fn spread(edit traces: Traces, links: [Link], at: Size, secret: Str) {
   require at < links.size
   proved require are_chains(links, secret, traces) and level_in(traces, secret) == 100
   claim are_chains(links, secret, traces) and level_in(traces, secret) == 100
@@ -97,18 +101,18 @@ fn spread(edit traces: Map<Text, Trace>, links: [Link], at: Size, secret: Str) {
   source = link.things.max_by(thing => level_in(traces, thing)) else return
   nearest = traces.get(source) else return
   level = Level.of(nearest.level - link.gap) else return
-  offer = Trace { level, steps: nearest.steps + [Step { link: at, toward: source }] }
+  offer = Frozen.of(Trace { level, steps: nearest.steps + [Step { link: at, toward: source }] })
   for thing in link.things {
     if level_in(traces, thing) < level { traces[thing] = offer }
   }
 }
 
-spec fn are_chains(links: [Link], secret: Str, traces: Map<Text, Trace>) -> Bool {
+spec fn are_chains(links: [Link], secret: Str, traces: Traces) -> Bool {
   every thing, trace in traces { is_chain(links, secret, thing, trace.level, trace.steps) }
 }
 
 // No thing in the link could gain from another.
-spec fn is_settled(traces: Map<Text, Trace>, link: Link) -> Bool {
+spec fn is_settled(traces: Traces, link: Link) -> Bool {
   every a in link.things {
     every b in link.things { level_in(traces, a) >= level_in(traces, b) - link.gap }
   }
