@@ -13,6 +13,9 @@ const guest_count = 2
 
 // Returns none when the interview is over.
 pub fn next_question(so_far: [Exchange]) -> Question? uses nothing {
+  proved require has_single_topics(so_far)
+  claim never panics
+  claim terminates
   claim (result is none) == (so_far.size >= 13)
 
   // Each of the first ten questions has one topic, which he hasn't asked about before.
@@ -28,6 +31,8 @@ pub fn next_question(so_far: [Exchange]) -> Question? uses nothing {
 }
 
 fn topic_question(so_far: [Exchange]) -> Question {
+  proved require has_single_topics(so_far) and so_far.size < 10
+
   lead = leads.best_lead(so_far) else next_on_list(so_far)
   text = "{remark(so_far)} {bridge(so_far, lead)} {wording(so_far, lead.thing)}"
   Question { purpose: lead.purpose, text: text.words().list().join(" "), stressed: [lead.thing] }
@@ -58,6 +63,9 @@ fn guests(so_far: [Exchange], kind: Kind, usual: [Text]) -> List<Text> {
 }
 
 fn next_on_list(so_far: [Exchange]) -> Lead {
+  proved require has_single_topics(so_far) and so_far.size < 10
+
+  proof a_card_is_left(so_far)
   card = Card.all.first_where(card => not was_asked(so_far, card.name))
     else panic("there are more cards than questions")
   Lead { thing: card.name, purpose: :routine, strength: 0 }
@@ -155,4 +163,18 @@ fn improvised(kind: Kind, turn: Size) -> Text {
   }
 
   vary(choices, turn)
+}
+
+// The questions before the line-ups stress one word each.
+pub spec fn has_single_topics(so_far: [Exchange]) -> Bool {
+  every at, exchange in so_far { at >= 10 or exchange.question.stressed.size == 1 }
+}
+
+proof fn a_card_is_left(so_far: [Exchange]) {
+  require has_single_topics(so_far) and so_far.size < 10
+  claim any card in Card.all { not was_asked(so_far, card.name) }
+
+  if every card in Card.all { was_asked(so_far, card.name) } {
+    pigeonhole(Card.all, card => card.name, so_far.map(exchange => exchange.question.stressed[0]))
+  }
 }

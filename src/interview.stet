@@ -9,6 +9,7 @@ pub type Interview {
   pub readonly minds: List<Mind>,  // Your mind at each question, and then as it is now.
 }
   claim @minds.size == @transcript.size + 1
+  claim examiner.has_single_topics(@transcript)
   // The examiner chose each question from the transcript before it.
   claim every at, exchange in @transcript {
     examiner.next_question(@transcript[..at]) == exchange.question
@@ -54,6 +55,9 @@ pub fn Interview.read_needle(self, things: [Text]) -> List<Reading> {
 
 pub fn Interview.answer(edit self, answer: Str) {
   require @transcript.size < examiner.question_count
+
+  claim never panics
+  claim terminates
 
   // Nothing that's said alters an earlier reading, or the mind that explains it.
   claim @transcript.size == old @transcript.size + 1

@@ -30,7 +30,7 @@ pub fn best_lead(so_far: [Exchange]) -> Lead? {
     }
   }
 
-  open.min_by(lead => -lead.strength)
+  open.max_by(lead => lead.strength)
 }
 
 pub fn is_out_of_patience(so_far: [Exchange]) -> Bool {
@@ -40,6 +40,7 @@ pub fn is_out_of_patience(so_far: [Exchange]) -> Bool {
 // `until_then` is the transcript up to the end of this exchange.
 fn leads_from(exchange: Exchange, until_then: [Exchange], is_wary: Bool) -> List<Lead> {
   claim result.is_empty() or has_jump(exchange)
+  claim every lead in result { 0 <= lead.strength <= 104 }
 
   jumps = exchange.readings().filter(reading => reading.is_jump())
   if jumps.is_empty() { return [] }

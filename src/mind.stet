@@ -61,6 +61,8 @@ pub fn Mind.trace(self, thing: Str) -> Trace {
 }
 
 pub fn Mind.associate(edit self, take link: Link) {
+  claim never panics
+  claim terminates
   claim @links == old @links + [old link] and @secret == old @secret
 
   // Each thing in the link ends up nearly as nervous as any other.
@@ -77,7 +79,11 @@ pub fn Mind.associate(edit self, take link: Link) {
   }
 
   while @links.find_where(each => has_more_to_spread(@traces, each)) is some(at) {
+    decreases calm_left(@traces, @links)
+
+    spec calmer = @traces
     spread(edit @traces, @links, at, @secret)
+    proof warming_uses_up_calm(calmer, @traces, @links, at)
   }
 }
 
@@ -96,6 +102,9 @@ fn spread(edit traces: Traces, links: [Link], at: Size, secret: Str) {
   require at < links.size
   proved require are_chains(links, secret, traces) and level_in(traces, secret) == 100
   claim are_chains(links, secret, traces) and level_in(traces, secret) == 100
+  claim every thing: Text { level_in(traces, thing) >= level_in(old traces, thing) }
+  claim is_settled(old traces, links[at])
+    or any thing in links[at].things { level_in(traces, thing) > level_in(old traces, thing) }
 
   link = links[at]
   source = link.things.max_by(thing => level_in(traces, thing)) else return
@@ -115,6 +124,31 @@ spec fn are_chains(links: [Link], secret: Str, traces: Traces) -> Bool {
 spec fn is_settled(traces: Traces, link: Link) -> Bool {
   every a in link.things {
     every b in link.things { level_in(traces, a) >= level_in(traces, b) - link.gap }
+  }
+}
+
+// How much more nervous the linked things could get. Spreading has to stop, since it uses this up.
+spec fn calm_left(traces: Traces, links: [Link]) -> Int {
+  claim result >= 0
+
+  links.flat_map(link => link.things).sum(thing => 100 - level_in(traces, thing))
+}
+
+proof fn warming_uses_up_calm(earlier: Traces, later: Traces, links: [Link], at: Size) {
+  require at < links.size
+  require every thing: Text { level_in(later, thing) >= level_in(earlier, thing) }
+  require any thing in links[at].things { level_in(later, thing) > level_in(earlier, thing) }
+  claim calm_left(later, links) < calm_left(earlier, links)
+
+  things = links.flat_map(link => link.things)
+  if things.find_where(thing => level_in(later, thing) > level_in(earlier, thing)) is some(warmed) {
+    sum_without(things, warmed, thing => 100 - level_in(later, thing))
+    sum_without(things, warmed, thing => 100 - level_in(earlier, thing))
+    sum_le(
+      things.without(warmed),
+      thing => 100 - level_in(later, thing),
+      thing => 100 - level_in(earlier, thing),
+    )
   }
 }
 

@@ -24,6 +24,9 @@ pub fn Theory.evidence(self) -> List<Reading> {
 }
 
 pub fn form_theory(transcript: [Exchange]) -> Theory uses nothing {
+  claim never panics
+  claim terminates
+
   // He only accuses you of things that made the needle jump.
   claim is_founded(result.deed, transcript) and is_founded(result.motive, transcript)
   claim is_founded(result.place, transcript) and is_founded(result.tool, transcript)

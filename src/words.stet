@@ -8,6 +8,9 @@ pub data Mention { thing: Text, sense: Sense }
 // Returns each thing once, in the order of the answer. `heard` has the things that came up
 // earlier, so that "llamas" can be the same thing as "llama".
 pub fn mentions_in(answer: Str, heard: Set<Text>) -> List<Mention> {
+  claim never panics
+  claim terminates
+
   var found = Map<Text, Sense>()
   tidy = unicode.nfc(answer).replace("’", "'")
   for clause in unicode.split_where(tidy, c => c is '.' | '!' | '?' | ',' | ';' | ':') {
@@ -73,13 +76,9 @@ fn words_of(clause: Str) -> List<Str> {
 
 // A mark before the first letter belongs to something else, such as an emoji.
 fn from_first_letter(part: Str) -> Str {
-  var at = 0
-  for c in part.chars {
-    if unicode.is_letter(c) { break }
-    at += c.utf8_size()
-  }
-
-  part[at..]
+  var word = part, rest = part
+  while rest.next_char() is some(c) and not unicode.is_letter(c) { word = rest }
+  word
 }
 
 // Many scripts write their vowels as marks.
