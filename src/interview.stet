@@ -1,6 +1,6 @@
 // The interview, where the needle is the only wire between your mind and the examiner.
 import ./examiner
-import ./mind { Gap, Link, Mind, Trace, is_chain }
+import ./mind { Gap, Link, Mind, Trace, is_chain, predate }
 import ./transcript { Exchange, Question, Reading, things_heard }
 import ./words
 
@@ -31,12 +31,15 @@ pub type Interview {
     @minds[at + 1].secret == @minds[at].secret
       and @minds[at + 1].links == @minds[at].links + [link_from(exchange, at)]
   }
+  // So no reading is ever put down to an answer that you hadn't given yet.
+  claim every at, then in @minds { predate(then.links, at) }
 
 spec fn are_true(readings: [Reading], then: Mind) -> Bool {
   every reading in readings { reading.level == then.level(reading.thing) }
 }
 
 pub fn Interview.new(take guilty: Mind) -> Interview {
+  proved require predate(guilty.links, 0)
   claim result.transcript.is_empty() and identical(result.mind_now(), old guilty)
 
   Interview { transcript: [], minds: [guilty] }

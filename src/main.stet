@@ -81,6 +81,8 @@ fn look_back(edit input: io.Reader, session: Interview) {
 }
 
 fn play(seed: Int) {
+  claim never panics
+
   afternoon = Afternoon.from_seed(seed)
   var input = io.stdin(), session = Interview.new(afternoon.guilty_mind())
   show(screen.opening(afternoon))

@@ -1,6 +1,6 @@
 // What really happened on Friday, and the associations that it left behind.
 import random
-import ./mind { Gap, Link, Mind }
+import ./mind { Gap, Link, Mind, predate }
 
 pub const secret = "cake"
 
@@ -47,8 +47,15 @@ pub fn Afternoon.account(self) -> Text {
 
 // The mind that you walk in with.
 pub fn Afternoon.guilty_mind(self) -> Mind {
+  claim result.secret == "cake" and predate(result.links, 0)
+
   var guilty = Mind.new(secret)
-  for link in @details() + blunder_links(@blunder) + lasting_links() { guilty.associate(link) }
+  for link in @details() + blunder_links(@blunder) + lasting_links() {
+    invariant guilty.secret == secret and predate(guilty.links, 0)
+
+    guilty.associate(link)
+  }
+
   guilty
 }
 

@@ -34,6 +34,13 @@ pub spec fn is_chain(links: [Link], secret: Str, thing: Str, level: Int, steps: 
     and is_chain(links, secret, step.toward, level + link.gap, steps[..steps.size - 1])
 }
 
+// Any answer that made one of these links was among the first `count`.
+pub spec fn predate(links: [Link], count: Int) -> Bool {
+  every link in links {
+    if link.origin is :answer(at) { at < count }
+  }
+}
+
 pub type Mind {
   pub readonly secret: Text,
   pub readonly links: List<Link>,
@@ -56,6 +63,16 @@ pub fn Mind.level(self, thing: Str) -> Level { level_in(@traces, thing) }
 pub fn Mind.trace(self, thing: Str) -> Trace {
   claim result.level == @level(thing)
   claim result.level == 0 or is_chain(@links, @secret, thing, result.level, result.steps)
+  claim every step in result.steps { step.link < @links.size }
+
+  spec found = @traces.get(thing)
+  prove if found is some(trace) {
+    every step in trace.steps { step.link < @links.size }
+  } by {
+    if found is some(trace) {
+      steps_are_real(@links, @secret, thing, trace.level, trace.steps)
+    }
+  }
 
   @traces.get(thing)?.value else Trace { level: 0, steps: [] }
 }
@@ -198,16 +215,18 @@ pub proof fn only_the_secret_reads_100(mind: Mind, thing: Str) {
   claim (mind.level(thing) == 100) == (thing == mind.secret)
 
   if mind.traces.get(thing) is some(trace) {
-    each_step_loses(mind.links, mind.secret, thing, trace.level, trace.steps)
+    steps_are_real(mind.links, mind.secret, thing, trace.level, trace.steps)
   }
 }
 
-proof fn each_step_loses(links: [Link], secret: Str, thing: Str, level: Int, steps: [Step]) {
+// Each step of a chain follows a link that exists, and loses something on the way.
+proof fn steps_are_real(links: [Link], secret: Str, thing: Str, level: Int, steps: [Step]) {
   require is_chain(links, secret, thing, level, steps)
   claim level <= 100 - steps.size
+  claim every step in steps { step.link < links.size }
 
   if steps.last() is some(step) {
     nearer = level + links[step.link].gap
-    each_step_loses(links, secret, step.toward, nearer, steps[..steps.size - 1])
+    steps_are_real(links, secret, step.toward, nearer, steps[..steps.size - 1])
   }
 }
