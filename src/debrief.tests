@@ -1,4 +1,5 @@
 import ./memories { Afternoon }
+import ./players { Answers, sat_through }
 
 fn after(answers: [Str]) -> Interview {
   var session = Interview.new(Afternoon.from_seed(1).guilty_mind())
@@ -58,4 +59,60 @@ test "every reading is explained, and later answers never change the explanation
       lines.count(line => line.ends_with("-> CAKE 100") or line.ends_with("secret itself."))
     expect arrivals == session.transcript[at].readings().count(reading => reading.level > 0)
   }
+}
+
+// Whether a reason that's printed at this question really ties the two things. It goes by Friday's
+// memories and the earlier exchanges, and not by the record of the mind.
+fn really_ties(
+  truth: Afternoon,
+  earlier: [transcript.Exchange],
+  why: Str,
+  things: [Text],
+  gap: Int,
+) -> Bool {
+  (_, quoted) = why.cut_text("You tied them together at question ")
+  (number, some(answer)) = (quoted else "").cut(':')
+    else return truth.guilty_mind().links.any(link => {
+      link.origin == :memory(why) and link.gap == gap and things.all(each => link.things.has(each))
+    })
+
+  exchange = earlier.get((number.to_int() else 0) - 1) else return false
+  answer == " \"{exchange.answer}\""
+    and 8 <= gap <= 40
+    and things.all(thing => exchange.readings().any(reading => reading.thing == thing))
+}
+
+test "each printed chain runs from its word to the cake, by reasons that you had at the time" (
+  truth: Afternoon,
+  answers: Answers,
+) {
+  session = sat_through(truth, answers)
+  for at, exchange in session.transcript {
+    for reading in exchange.readings().filter(each => each.level > 0) {
+      var thing = reading.thing, level = reading.level
+      text = explain_reading(session, at, "He", reading).join("\n").replace("\n      ", " ")
+      for step in text.lines().filter(line => line.contains(" -> ")) {
+        parts = step.words().list()
+        expect parts[..3].join(" ") == "{thing.upper_ascii()} {level} ->"
+        (nearer, nearer_level) = (parts[3].lower_ascii(), parts[4].to_int() else 0)
+        why = parts[5..].join(" ")
+        earlier = session.transcript[..at]
+        expect really_ties(truth, earlier, why, [thing, nearer], nearer_level - level)
+        thing = nearer
+        level = nearer_level
+      }
+
+      expect thing == "cake" and level == 100
+    }
+  }
+}
+
+test "the chart has each exchange's highest reading, and 'all' explains every exchange" {
+  session = after(["No.", "Jam.", "Icing."])
+  expect chart(session)[3..] == [
+    "   1. WEATHER     [/....................]   0  lies still",
+    "   2. MARMALADE   [===========/.........]  58  JUMPS",
+    "   3. ICING       [=================/...]  88  LEAPS",
+  ]
+  expect respond(session, "all") == ["1", "2", "3"].flat_map(each => respond(session, each) else [])
 }

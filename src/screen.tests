@@ -1,0 +1,41 @@
+import ./mind { Link }
+
+fn dial(level: Int) -> Text {
+  gauge(Reading { thing: "jam", level }).trim_prefix("      JAM").trim()
+}
+
+test dial {
+  0   => "[/....................]   0  lies still"
+  1   => "[/....................]   1  twitches"
+  29  => "[=====/...............]  29  twitches"
+  30  => "[======/..............]  30  JUMPS"
+  79  => "[===============/.....]  79  JUMPS"
+  80  => "[================/....]  80  LEAPS"
+  99  => "[===================/.]  99  LEAPS"
+  100 => "[====================/] 100  HITS THE PIN"
+}
+
+test "/mind lists just what would jump, with the worst first" {
+  var guilty = Mind.new("cake")
+  for (thing, gap) in [("tea", 71), ("jam", 70), ("icing", 12)] {
+    guilty.associate(Link { things: [thing, "cake"], gap, origin: :memory("") })
+  }
+
+  expect nerves(guilty) == ["      (Try not to think about CAKE 100, ICING 88, JAM 30.)"]
+}
+
+fn thought_after(answers: [Str]) -> Text? {
+  truth = Afternoon { hideout: :roof, cutlery: :ruler, witness: :pigeon, blunder: :hid_swan }
+  var session = Interview.new(truth.guilty_mind())
+  for answer in answers { session.answer(answer) }
+  last = try asking(session, try session.question()).last()
+  last.trim()
+}
+
+test "a question brings to mind the first link from the word that read highest" {
+  expect thought_after(["No.", "My llama."])
+    == "(Your answer to question 2 tied LLAMA to MARMALADE.)"
+  expect thought_after(["No.", "No."]) == "(Toast is where marmalade is supposed to go.)"
+  expect thought_after(List.filled(10, "No.")) == "(You ate it on the roof, in light drizzle.)"
+  expect thought_after(["Cake."]) == "(Oh no.)"
+}
