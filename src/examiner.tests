@@ -1,6 +1,7 @@
 import ./interview { Interview }
 import ./memories { Afternoon, Blunder }
 import ./mind { Link, Mind }
+import ./players { Answers, sat_through }
 
 fn afternoon(blunder: Blunder) -> Afternoon {
   Afternoon { hideout: :roof, cutlery: :ruler, witness: :pigeon, blunder }
@@ -72,6 +73,24 @@ test "he ends with three line-ups, and adds what you mentioned at the highest re
       + "protractor ruler shoehorn trowel tuba "
       + "courier intern janitor pigeon gerald"
   )
+}
+
+test "a line-up takes at most two of yours, and of equals the most recent" {
+  answers: List<Str> = ["The zoo.", "The shed.", "The pub, the zoo, the farm.", "The zoo."]
+  asked = topics(Mind.new("arson"), answers + List.filled(6, "No."))
+  expect asked.ends_with("basement cupboard lift roof zoo farm")
+}
+
+test "the needle is read at just the words that he says in capitals" (
+  truth: Afternoon,
+  answers: Answers,
+) {
+  for exchange in sat_through(truth, answers).transcript {
+    spoken = exchange.question.text.words().map(word => word.trim_chars(ascii_set(".,:?'")))
+    capitals = spoken.filter(word => word.size > 1 and word == word.upper_ascii())
+    expect capitals.map(word => word.lower_ascii()) == exchange.asked.map(reading => reading.thing)
+    expect Set.of(capitals).size == capitals.size
+  }
 }
 
 test "the line-ups find the true details" (truth: Afternoon) {

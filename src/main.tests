@@ -35,6 +35,14 @@ test "commands don't use up a question" with scenarios {
   })
 }
 
+test "a blank line is a silent answer, and spaces don't hide a command" with scenarios {
+  with_game(() => {
+    output = played(["", "  /MIND ", " /quit"])
+    expect output.contains("YOU:  ...\n") and output.contains("PELL: Subject says nothing.")
+    expect output.contains("(Try not to think") and not output.contains("Question 3")
+  })
+}
+
 test "each question is shown before its answer is read" with scenarios {
   with_game(() => {
     game = start_command("", has_terminal: true)

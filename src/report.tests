@@ -1,5 +1,6 @@
 import ./interview { Interview }
 import ./memories { Afternoon }
+import ./players { Answers, sat_through }
 
 fn written(answers: [Str]) -> List<Text> {
   var session = Interview.new(Afternoon.from_seed(1).guilty_mind())
@@ -24,4 +25,32 @@ test "he makes do when little or nothing jumped" {
   expect written(["No."])[0].starts_with("The needle never jumped.")
   expect written(["The roof."])[0]
     == "It is my finding that the subject did something, somewhere about the ROOF, acting alone."
+}
+
+test "the report names all of his theory, and nothing that didn't jump" (
+  truth: Afternoon,
+  answers: Answers,
+) {
+  whole = sat_through(truth, answers).transcript
+  for count in 1..=whole.size {
+    so_far = whole[..count]
+    found = theory.form_theory(so_far)
+    jumps = so_far.flat_map(each => each.asked + each.said).filter(each => each.level >= 30)
+    paragraphs = write_up(so_far, found)
+    expect named_in(paragraphs.join(" ")).all(thing => jumps.any(jump => jump.thing == thing))
+    expect named_in(paragraphs[0]) == found.evidence().map(reading => reading.thing)
+    expect paragraphs[0].starts_with("The needle never jumped.") == jumps.is_empty()
+  }
+}
+
+fn named_in(text: Str) -> List<Text> {
+  spoken = text.words().map(word => word.trim_chars(ascii_set(".,'0123456789")))
+  spoken
+    .filter(word => word.size > 1 and word == word.upper_ascii())
+    .map(word => word.lower_ascii())
+}
+
+test "a thing keeps the kind that it had when you first spoke of it clearly" {
+  expect written(["No.", "gazebo", "in the gazebo", "with the gazebo"])[0]
+    .contains("somewhere about the GAZEBO, acting alone.")
 }

@@ -9,3 +9,9 @@ grep -q 'Question 13 of 13' out
 printf '\377\376\n\033[2Jllama\r\nno newline' | "$PROGRAM" > out
 grep -q 'Question 4 of 13' out
 if LC_ALL=C grep -q "$(printf '[\033\377]')" out; then exit 1; fi
+
+# A folder is input that can't be read.
+code=0
+"$PROGRAM" < . > out 2> errors || code=$?
+test "$code" -eq 2
+grep -q '^marmalade: ' errors
