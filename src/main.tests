@@ -72,6 +72,38 @@ test "if you flee, he writes up what he has seen" with scenarios {
   })
 }
 
+test "leaving at the last question is still fleeing" with scenarios {
+  with_game(() => {
+    expect played(List.filled(12, "No.")).contains("=== FLED ===")
+  })
+}
+
+test "you're told, and judged on, the afternoon that's on your mind" (seed: Int) with scenarios {
+  with_game(() => {
+    truth = Afternoon.from_seed(seed)
+    output = unwrapped(played(List.filled(13, "No."), seed))
+    facts = [truth.hideout.account, truth.cutlery.account, truth.witness.account]
+    expect output.contains("All of it. You ate it {facts.join(", ")}.")
+    expect output.contains("cake HE KNOWS {facts.join(" HE KNOWS ")}. HE KNOWS")
+  })
+}
+
+test "a twitch is shown too, and /mind keeps up with your answers" with scenarios {
+  with_game(() => {
+    output = played(["Yes.", "My office llama.", "/mind"])
+    expect output.contains("OFFICE      [=====/...............]  26  twitches")
+    expect unwrapped(output).cut_text("YOU: /mind").1?.contains("LLAMA 50") == true
+  })
+}
+
+test "an answer is made safe wherever it's quoted" with scenarios {
+  with_game(() => {
+    output = played(["Yes.", "A \u{1B}[2J turnip.", "No.", "/quit", "3"])
+    expect output.contains("own words: \"A ") and output.contains("at question 2: \"A ")
+    expect not output.contains("\u{1B}")
+  })
+}
+
 test "whatever is typed, there's a report that's safe to print" (replies: List<Text>)
     with scenarios {
   with_game(() => {

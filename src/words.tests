@@ -36,6 +36,7 @@ test "the words before an unknown thing say what it is" {
 
 test "a noun that ends like a verb or an adverb is still a thing" {
   expect things("Emily quietly hoarded seaweed, and so did Ethelred") == "emily seaweed ethelred"
+  expect things("a fly, a sled") == "fly sled"
 }
 
 test "a name that has come up is a thing wherever it stands, and in any case" {
