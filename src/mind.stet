@@ -156,17 +156,6 @@ proof fn warming_uses_up_calm(earlier: Traces, later: Traces, links: [Link], at:
   require every thing: Text { level_in(later, thing) >= level_in(earlier, thing) }
   require any thing in links[at].things { level_in(later, thing) > level_in(earlier, thing) }
   claim calm_left(later, links) < calm_left(earlier, links)
-
-  things = links.flat_map(link => link.things)
-  if things.find_where(thing => level_in(later, thing) > level_in(earlier, thing)) is some(warmed) {
-    sum_without(things, warmed, thing => 100 - level_in(later, thing))
-    sum_without(things, warmed, thing => 100 - level_in(earlier, thing))
-    sum_le(
-      things.without(warmed),
-      thing => 100 - level_in(later, thing),
-      thing => 100 - level_in(earlier, thing),
-    )
-  }
 }
 
 // A chain stays a chain, with the same level, whatever links are added later.
