@@ -92,7 +92,8 @@ test "a twitch is shown too, and /mind keeps up with your answers" with scenario
   with_game(() => {
     output = played(["Yes.", "My office llama.", "/mind"])
     expect output.contains("OFFICE      [=====/...............]  26  twitches")
-    expect unwrapped(output).cut_text("YOU: /mind").1?.contains("LLAMA 50") == true
+    (_, some(rest)) = output.cut_text("(Try not to think about") else panic("/mind wasn't shown")
+    expect unwrapped(rest.cut(')').0).contains("LLAMA 50")
   })
 }
 
