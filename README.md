@@ -23,14 +23,26 @@ Type one answer to a line, in ordinary English. `/mind` shows what makes you ner
 You're caught if he names the cake and gets right where you ate it, what with, or who saw. If he gets none of the four, it's the perfect crime.
 
 ## What's proved
-- Each question is worked out from the earlier questions, answers and readings alone. The build also refuses any call from the examiner's modules, including those for his theory, into the mind.
-- Every reading above zero has a chain of associations back to the secret, made of links that you had at that question, and its links' gaps account for the reading exactly. No chain is stronger than the reading.
-- An answer never changes an earlier reading, or the record of your mind that explains it.
-- An answer adds one link, among the things that were found in it and a word of the question, and changes no other. Those things end up within that link's gap of each other.
-- The examiner stops after thirteen questions, and each part of his theory rests on a jump in the transcript.
+The numbers are those of the rules in NOTES.md.
+
+1. **He can't read your mind.** Each question, and his theory, is worked out from the transcript alone. The transcript has the line that was read as your answer, and the things in it come from that line and the earlier transcript. So two players with different secrets, the same answers and the same readings leave the same transcript. The build also refuses any call from the examiner's modules into the mind.
+2. **Every jump can be explained.** Every reading above zero has a chain of associations back to the secret, whose gaps account for the reading exactly. Each link is one that you came in with, or that an earlier answer made.
+3. **The past stays put.** An answer never changes an earlier reading, or the record of your mind that explains it.
+4. **The needle plays fair.** It's read at each stressed word and each thing that was found in your answer, before that answer's link is made. No chain is stronger than the reading, only the secret reads 100, and a new link calms nothing.
+5. **An answer adds one link, and changes no other.** It ties together the things that were found in the answer and the stressed word that read highest, with the gap that NOTES.md gives. Those things end up within that gap of each other.
+6. **He accuses you only of what jumped.** Each part of his theory is a reading of 30 or more in the transcript, and the most suspicious of its kind. A part is missing only if nothing is left that fits it, and any jump gives him a theory.
+
+Also:
+- He has a question for each of thirteen turns and no more, and repeats no topic in the first ten.
+- The verdict follows from the theory and the afternoon as described above.
+- A game never panics, whatever is typed. Taking an answer, choosing a question and forming the theory always finish. That doesn't limit their time or memory.
+
+The proofs end at the lines that are read and printed, and assume the standard library's claims.
 
 ## What's only tested
 - Finding the things in an answer, and guessing whether each is a person, a place or an implement. It goes by word lists and the words around it, so he will sometimes ask about a verb.
-- Which jumps he follows, which of them he puts in his theory, and that each ending can be reached.
-- All that's printed, including the wording of the report and of the chains.
-- That the game finishes without a crash, on generated input, on invalid bytes and on answers of 20,000 words.
+- Which lead he follows, which is compared with a plain model on generated interviews, and which of your things join his line-ups.
+- Friday's memories, and that each ending can be reached.
+- That `main` asks all thirteen questions, and then reports on that interview and judges it by the same afternoon. Also reading a line, the commands, fleeing and the exit codes.
+- All that's printed. On generated interviews, the printed chains are read back and checked, the words in capitals are the ones that the needle reads, and the report accuses you of nothing that didn't jump.
+- That the built game finishes on invalid bytes, on answers of 20,000 words and on a word of 200,000 letters. Memory was only measured by hand, at about 320 MB for thirteen such answers.
