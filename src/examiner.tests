@@ -81,6 +81,12 @@ test "a line-up takes at most two of yours, and of equals the most recent" {
   expect asked.ends_with("basement cupboard lift roof zoo farm")
 }
 
+test "a line-up goes by what a thing was when you first spoke of it clearly" {
+  answers: List<Str> = ["With a kazoo.", "With a tuba.", "I play the theremin.", "With a theremin."]
+  asked = topics(Mind.new("arson"), answers + List.filled(7, "No."))
+  expect asked.ends_with("protractor ruler shoehorn trowel tuba kazoo")
+}
+
 test "the needle is read at just the words that he says in capitals" (
   truth: Afternoon,
   answers: Answers,
