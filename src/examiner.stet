@@ -49,6 +49,9 @@ fn line_up_question(so_far: [Exchange], line_up: LineUp) -> Question {
 // The things of this kind that you mentioned while the needle was highest. Of equals, he takes the
 // most recent.
 fn guests(so_far: [Exchange], kind: Kind, usual: [Text]) -> List<Text> {
+  // His theory goes by the same glossary, so it can use a jump at any of them.
+  claim every thing in result { Glossary.new(so_far).sense(thing).kind == kind }
+
   var chosen = List<Text>()
   for exchange in so_far.reversed().sorted_by(each => -each.peak()) {
     for mention in reverse exchange.mentions {

@@ -87,6 +87,32 @@ test "a line-up goes by what a thing was when you first spoke of it clearly" {
   expect asked.ends_with("protractor ruler shoehorn trowel tuba kazoo")
 }
 
+table Manner | words: Str {
+  as_stray   | ""
+  as_object  | "the"
+  as_place   | "in the"
+  as_tool    | "with the"
+  as_person  | "ask"
+}
+
+type Topic = gazebo | wombat | theremin | cake
+
+test "whatever he reads out in a line-up can fill that part of his theory" (
+  truth: Afternoon,
+  answers: [(Manner, Topic); 13],
+) {
+  var session = Interview.new(truth.guilty_mind())
+  for (manner, topic) in answers {
+    session.answer("{manner.words} {topic.name[..1].upper_ascii()}{topic.name[1..]}")
+  }
+
+  glossary = Glossary.new(session.transcript)
+  kinds: List<Kind> = [:place, :tool, :person]
+  for at, exchange in session.transcript.last_items(3) {
+    expect exchange.question.stressed.all(thing => glossary.sense(thing).kind == kinds[at])
+  }
+}
+
 test "the needle is read at just the words that he says in capitals" (
   truth: Afternoon,
   answers: Answers,
