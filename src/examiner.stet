@@ -52,11 +52,12 @@ fn guests(so_far: [Exchange], kind: Kind, usual: [Text]) -> List<Text> {
   // His theory goes by the same glossary, so it can use a jump at any of them.
   claim every thing in result { Glossary.new(so_far).sense(thing).kind == kind }
 
+  glossary = Glossary.new(so_far)
   var chosen = List<Text>()
   for exchange in so_far.reversed().sorted_by(each => -each.peak()) {
     for mention in reverse exchange.mentions {
       if chosen.size == guest_count { return chosen }
-      if mention.sense.kind == kind and not usual.has(mention.thing) {
+      if glossary.sense(mention.thing).kind == kind and not usual.has(mention.thing) {
         chosen.push_unique(mention.thing)
       }
     }
