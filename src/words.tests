@@ -59,6 +59,13 @@ test "other languages keep their words whole" {
   expect things("Café, cafe\u{301}; किताब 猫") == "café किताब 猫"
 }
 
+test "case is ignored in other languages too" {
+  expect mentions_in(each("Straße STRASSE", "ΟΔΟΣ ΟΔΟΣ's", "ılık ILIK"), Set()).size == 1
+
+  // The small İ is an i and a dot, and that dot belongs after the mark below it.
+  expect things("İ\u{32C}") == things(things("İ\u{32C}"))
+}
+
 test "an emoji is no thing, and hides none" {
   expect things(each("I ❤️ it", "1️⃣", "\u{301}", "'\u{FE0F}'")) == ""
   expect things(each("I ❤️cake", "❤️'cake'", "cake❤️")) == "cake"
