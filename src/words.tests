@@ -66,6 +66,26 @@ test "case is ignored in other languages too" {
   expect things("İ\u{32C}") == things(things("İ\u{32C}"))
 }
 
+// Every character that has a Unicode property.
+fn chars_of(property: Str) -> List<Char> {
+  ranges = unicode.property_ranges(property) else panic("it's a property")
+  var chars = List<Char>()
+  for range in ranges.chunks(2) {
+    for code in range[0]..=range[1] { chars.push(Char.of(u32(code)) else panic("it's a Char")) }
+  }
+
+  chars
+}
+
+test "a thing is the same in the capitals that he prints, whatever its letters" {
+  for letter in chars_of("Cased_Letter") {
+    for word in ["zz{letter}", "zz{letter}zz", "zz{letter}\u{32C}", "zz{letter}'s"] {
+      expect things(unicode.upper(things(word))) == things(word)
+      expect things(unicode.lower(word)) == things(word)
+    }
+  }
+}
+
 test "an emoji is no thing, and hides none" {
   expect things(each("I ❤️ it", "1️⃣", "\u{301}", "'\u{FE0F}'")) == ""
   expect things(each("I ❤️cake", "❤️'cake'", "cake❤️")) == "cake"
