@@ -49,7 +49,7 @@ fn Hint.guess(self, is_capitalized: Bool) -> Sense {
 fn clause_mentions(clause: Str, heard: Set<Text>) -> List<Mention> {
   var mentions = List<Mention>(), hint = Hint {}, is_after_guess = false
   for at, typed in words_of(clause) {
-    word = without_suffix(unicode.lower(typed))
+    word = without_suffix(without_case(typed))
     if lexicon.is_adjective(word) { continue }
     is_name = at > 0 and is_capitalized(typed)
     known = known_thing(word)
@@ -91,6 +91,9 @@ fn is_capitalized(typed: Str) -> Bool {
   chars = typed.char_list()
   chars.size > 1 and unicode.is_upper(chars[0]) and not unicode.is_upper(chars[1])
 }
+
+// This goes by way of the capitals that he prints, where "ß" is "SS" and "ı" is "I".
+fn without_case(typed: Str) -> Text { unicode.name_key(unicode.upper(typed)) }
 
 // Makes "aunt's" into "aunt", and "they'd've" into "they".
 fn without_suffix(word: Str) -> Text {
