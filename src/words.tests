@@ -48,6 +48,13 @@ test "contractions come off, however many there are" {
   expect things("I'd've hidden the cake's's") == "hidden cake"
 }
 
+test "an apostrophe hides no thing, and makes none" {
+  expect things(each("the cakeʼs", "I said'cake'")) == "cake"
+  expect things("cake'n'custard, duck à l'orange") == "cake custard duck à orange"
+  expect things(each("I don´t", "I didn`t", "I don‘t", "I mustn't", "It ain't so", "I shant")) == ""
+  expect things("ask O'Brien about rock'n'roll") == "o'brien rock'n'roll"
+}
+
 test "whatever was found once is found again" (answer: Text) {
   heard = Set.of(mentions_in(answer, Set()).map(mention => mention.thing))
   for thing in heard {
