@@ -55,6 +55,30 @@ test "an apostrophe hides no thing, and makes none" {
   expect things("ask O'Brien about rock'n'roll") == "o'brien rock'n'roll"
 }
 
+const apostrophes: List<Text> = ["'", "’", "‘", "ʼ", "´", "`"]
+
+test "a contraction is small talk, with any apostrophe" {
+  verbs = "ai are ca could dare did do does had has have is might must need ought sha should was "
+    + "were wo would"
+  for mark in apostrophes {
+    for verb in verbs.words() {
+      expect things("{verb}n{mark}t, {verb}n{mark}t{mark}ve, {verb}nt") == ""
+    }
+
+    for who in "I you he she it we they that who".words() {
+      for ending in "s d m ll re ve".words() { expect things("{who}{mark}{ending}") == "" }
+    }
+  }
+}
+
+test "no punctuation hides a thing, on either side of it" {
+  for mark in apostrophes + chars_of("P").map(c => "{c}") {
+    for answer in ["zz{mark}cake", "cake{mark}zz", "cake{mark}s", "zz{mark}Cakes{mark}zz"] {
+      expect mentions_in(answer, Set()).any(mention => mention.thing == "cake")
+    }
+  }
+}
+
 test "whatever was found once is found again" (answer: Text) {
   heard = Set.of(mentions_in(answer, Set()).map(mention => mention.thing))
   for thing in heard {
