@@ -12,7 +12,7 @@ pub fn mentions_in(answer: Str, heard: Set<Text>) -> List<Mention> {
   claim terminates
 
   var found = Map<Text, Sense>()
-  tidy = unicode.nfc(answer).replace("’", "'")
+  tidy = with_plain_apostrophes(unicode.nfc(answer))
   for clause in unicode.split_where(tidy, c => c is '.' | '!' | '?' | ',' | ';' | ':') {
     for mention in clause_mentions(clause, heard) {
       thing = number_forms(mention.thing).first_where(form => heard.has(form) or found.has(form))
@@ -23,6 +23,11 @@ pub fn mentions_in(answer: Str, heard: Set<Text>) -> List<Mention> {
   }
 
   found.map((thing, sense) => Mention { thing, sense })
+}
+
+// Keyboards give several marks for one, and the letter "ŉ" has one built in.
+fn with_plain_apostrophes(text: Str) -> Text {
+  unicode.split_where(text, c => c is '’' | '‘' | 'ʼ' | '´' | '`').join("'").replace("ŉ", "'n")
 }
 
 // The small words before an unknown one hint at what it is: "in the gazebo" is a place.
@@ -70,8 +75,15 @@ fn clause_mentions(clause: Str, heard: Set<Text>) -> List<Mention> {
 }
 
 fn words_of(clause: Str) -> List<Str> {
-  parts = unicode.split_where(clause, c => not is_in_word(c))
+  parts = unicode.split_where(clause, c => not is_in_word(c)).flat_map(run => unjoined(run))
   parts.map(part => from_first_letter(part).trim_chars("'")).filter(word => not word.is_empty())
+}
+
+// "O'Brien" is one word, but "cake'n'custard" is taken apart, since it has a known thing in it.
+fn unjoined(run: Str) -> List<Str> {
+  if not run.has('\'') { return [run] }
+  parts = run.split('\'').filter(part => not is_suffix(part.lower_ascii()))
+  if parts.any(part => known_thing(without_case(part)) is not none) { parts } else { [run] }
 }
 
 // A mark before the first letter belongs to something else, such as an emoji.
@@ -98,12 +110,14 @@ fn without_case(typed: Str) -> Text { unicode.name_key(unicode.upper(typed)) }
 // Makes "aunt's" into "aunt", and "they'd've" into "they".
 fn without_suffix(word: Str) -> Text {
   var rest = word
-  while rest.cut_last('\'') is (stem, some("s" | "d" | "m" | "ll" | "re" | "ve")) {
+  while rest.cut_last('\'') is (stem, some(end)) and is_suffix(end) {
     rest = stem.trim_end_chars("'")
   }
 
   rest
 }
+
+fn is_suffix(text: Str) -> Bool { text is "s" | "d" | "m" | "ll" | "re" | "ve" }
 
 fn known_thing(word: Str) -> Mention? {
   if lexicon.is_filler(word) { return none }
