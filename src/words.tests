@@ -11,6 +11,11 @@ test "small talk mentions nothing" {
     == ""
 }
 
+test "a date, a time or a count is no thing" {
+  expect things(each("Only on the 4th.", "At 3pm.", "Six or seven.", "At eleven o'clock.")) == ""
+  expect things("twenty wombats on the 2nd floor, and 3cakes") == "wombats floor cake"
+}
+
 test "case, punctuation and possessives don't hide a thing" {
   expect things("My aunt's llama absolutely loves MARMALADE.") == "aunt llama marmalade"
   expect things(each("CAKE!!", "'cake'", "the cake’s", "cakes", "(cake)", "cake, cake")) == "cake"
