@@ -16,6 +16,29 @@ test "a date, a time or a count is no thing" {
   expect things("twenty wombats on the 2nd floor, and 3cakes") == "wombats floor cake"
 }
 
+test "a number in digits is no thing, whatever ending it takes" (number: u16) {
+  for ending in "st nd rd th ths s 's am pm ish % .5 ,000 :30".words() {
+    expect things("the {number}{ending}") == "" and things("{number}{ending.upper_ascii()}") == ""
+  }
+}
+
+test "a number in words is no thing" {
+  units = "one two three four five six seven eight nine"
+  teens = "ten eleven twelve thirteen fourteen fifteen sixteen seventeen eighteen nineteen"
+  tens = "twenty thirty forty fifty sixty seventy eighty ninety"
+  for number in "zero {units} {teens} {tens} dozen hundred thousand million billion".words() {
+    plural = if number == "six" { "sixes" } else { "{number}s".replace("tys", "ties") }
+    expect things("{number}, the {number}, {plural}, forty-{number}, {number} o'clock") == ""
+  }
+
+  for number in "four six seven eight ten eleven {teens} {tens} hundred thousand".words() {
+    ordinal = "{number}th".replace("tyth", "tieth").replace("tth", "th").replace("lveth", "lfth")
+    expect things("the {ordinal}") == ""
+  }
+
+  expect things("the first, the second, the third, the fifth, the ninth") == ""
+}
+
 test "case, punctuation and possessives don't hide a thing" {
   expect things("My aunt's llama absolutely loves MARMALADE.") == "aunt llama marmalade"
   expect things(each("CAKE!!", "'cake'", "the cake’s", "cakes", "(cake)", "cake, cake")) == "cake"
