@@ -8,7 +8,7 @@ pub data Sense { kind: Kind, is_proper: Bool = false }
 
 pub fn sense_of(word: Str) -> Sense? { senses.get(word) }
 
-// Whether a word is only grammar or small talk, and names nothing.
+// Whether a word is only grammar, a number or small talk, and names nothing.
 pub fn is_filler(word: Str) -> Bool {
   fillers.has(word) or word.ends_with("n't") or is_adjective(word)
 }
@@ -17,7 +17,7 @@ pub fn is_adjective(word: Str) -> Bool { adjectives.has(word) }
 
 const senses = all_senses()
 const adjectives = Set.of(adjective_words.words().map(word => "{word}"))
-const fillers = Set.of(filler_words.words().map(word => "{word}"))
+const fillers = Set.of("{filler_words} {number_words}".words().map(word => "{word}"))
 
 fn all_senses() -> Map<Text, Sense> {
   var all = Map<Text, Sense>()
@@ -86,6 +86,17 @@ const adjective_words = """
   wonderful worst wrong young
   """
 
+// The last few are what's left of "4th" or "3pm" once the digits have gone.
+const number_words = """
+  zero one two three four five six seven eight nine ten eleven twelve thirteen fourteen fifteen
+  sixteen seventeen eighteen nineteen twenty thirty forty fifty sixty seventy eighty ninety dozen
+  hundred thousand million billion second third fourth fifth sixth seventh eighth ninth tenth
+  eleventh twelfth thirteenth fourteenth fifteenth sixteenth seventeenth eighteenth nineteenth
+  twentieth thirtieth fortieth fiftieth sixtieth seventieth eightieth ninetieth hundredth thousandth
+  sixes twenties thirties forties fifties sixties seventies eighties nineties st nd rd th pm ish
+  o'clock
+  """
+
 const filler_words = """
   a able about above across actually admit adore after afternoon again against ago ah aint all
   almost alone along already alright also although always am among an and another answer any anybody
@@ -95,23 +106,23 @@ const filler_words = """
   comment could couldnt course darent day days deny depend did didnt do does doesnt doing done dont
   down drank drink drive dunno during each early eat eaten eating eats eh either else enjoy enough
   er erm even evening ever every everybody everyone everything everywhere except fact fancy far feel
-  felt few find five fond for forget forgot found four from full gave get getting give given go goes
-  going gone got guess ha had hadnt haha half happen hard has hasnt hate have havent having he hear
-  heard hello help her here hers herself hey hi hid hide high him himself his hm hmm hold home hope
-  how however i idea if im in indeed inside instead into is isnt it its itself ive just keep kept
-  kind knew know known late later least leave left less let like live lol look looking lost lot love
-  made make making man many matter may maybe me mean meant met might mightnt mind mine more morning
-  most much must mustnt my myself nah near need neednt neither never next night no nobody none nope
-  nor not nothing now nowhere of off often oh ok okay on once one only onto or oughtnt our ours out
-  outside over own pardon past people perhaps person play please prefer put question quite ran
-  rather read recall remember remind ride right rode run said sat saw say see seem seen seldom send
-  sent several shall shant she should shouldnt show since sir sit so some somebody someone something
-  sometimes somewhat somewhere soon sorry sort spend spent spread stand start stay still stop stuff
-  such suppose sure suspect swear ta take taken taking talk taste tell than thank thanks that the
-  their theirs them themselves then there these they theyre thing think thinking this those though
-  thought three through till time to today together told tomorrow too took toward tried true try
-  trying turn twice two uh um under understand unless until up upon us use used using visit wait
-  want was wasnt watch way we wear week well went were werent what whatever when whenever where
-  whether which while who whom whose why will wish with within without wont wore work worse would
-  wouldnt wow yeah year yep yes yesterday yet you your youre yours yourself
+  felt few find fond for forget forgot found from full gave get getting give given go goes going
+  gone got guess ha had hadnt haha half happen hard has hasnt hate have havent having he hear heard
+  hello help her here hers herself hey hi hid hide high him himself his hm hmm hold home hope how
+  however i idea if im in indeed inside instead into is isnt it its itself ive just keep kept kind
+  knew know known late later least leave left less let like live lol look looking lost lot love made
+  make making man many matter may maybe me mean meant met might mightnt mind mine more morning most
+  much must mustnt my myself nah near need neednt neither never next night no nobody none nope nor
+  not nothing now nowhere of off often oh ok okay on once only onto or oughtnt our ours out outside
+  over own pardon past people perhaps person play please prefer put question quite ran rather read
+  recall remember remind ride right rode run said sat saw say see seem seen seldom send sent several
+  shall shant she should shouldnt show since sir sit so some somebody someone something sometimes
+  somewhat somewhere soon sorry sort spend spent spread stand start stay still stop stuff such
+  suppose sure suspect swear ta take taken taking talk taste tell than thank thanks that the their
+  theirs them themselves then there these they theyre thing think thinking this those though thought
+  through till time to today together told tomorrow too took toward tried true try trying turn twice
+  uh um under understand unless until up upon us use used using visit wait want was wasnt watch way
+  we wear week well went were werent what whatever when whenever where whether which while who whom
+  whose why will wish with within without wont wore work worse would wouldnt wow yeah year yep yes
+  yesterday yet you your youre yours yourself
   """
