@@ -62,6 +62,10 @@ test "the words before an unknown thing say what it is" {
   expect kinds("I SAID WOBBLE") == "wobble:stray"
 }
 
+test "a title is no one" {
+  expect kinds(each("I was with Mr Higgins.", "I was with Mr. Higgins.")) == "higgins:person"
+}
+
 test "a noun that ends like a verb or an adverb is still a thing" {
   expect things("Emily quietly hoarded seaweed, and so did Ethelred") == "emily seaweed ethelred"
   expect things("a fly, a sled") == "fly sled"
