@@ -66,6 +66,17 @@ test "a title is no one" {
   expect kinds(each("I was with Mr Higgins.", "I was with Mr. Higgins.")) == "higgins:person"
 }
 
+test "a title only says that a name follows, wherever it stands" {
+  title =
+    each("Mr", "Mr.", "Mrs", "Mrs.", "Ms", "Ms.", "Dr", "Dr.", "Miss", "Mister", "Madam", "Sir")
+  lead_in = each("", "No, ", "Yes. ", "I saw ", "I was with ", "We met at ", "Ask the ")
+  for name in ["Higgins", "Ahmed", "Gerald"] {
+    expect kinds("{lead_in}{title} {name}") == "{name.lower_ascii()}:person"
+  }
+
+  expect things("{lead_in}{title}") == "" and things("{lead_in}{title}".upper_ascii()) == ""
+}
+
 test "a noun that ends like a verb or an adverb is still a thing" {
   expect things("Emily quietly hoarded seaweed, and so did Ethelred") == "emily seaweed ethelred"
   expect things("a fly, a sled") == "fly sled"
