@@ -17,7 +17,7 @@
 ## Other rules
 - The cake reads 100, and each link takes its gap off that. A reading of 30 or more is a jump.
 - The needle is read at the words that the examiner stresses, in capitals, and at each thing in your answer. An answer is read before its own link is made.
-- A thing is one word. Case, possessives and simple plurals are ignored, and so are numbers, emoji, small talk, and most words that end in -ly or -ed, unless they came up earlier as names. "Not the cake" still mentions the cake, and so does "cake'n'custard".
+- A thing is one word. Case, possessives and simple plurals are ignored, and so are numbers, emoji, titles such as Mr, small talk, and most words that end in -ly or -ed, unless they came up earlier as names. "Not the cake" still mentions the cake, and so does "cake'n'custard".
 - An answer's link has a gap of 8 for up to five things, counting the question's word. Each further thing adds 4, up to 40. If he stressed several words, the answer links to the one that read highest, or the first of equals.
 - For ten questions he takes his strongest lead: a card that's related to a jump, a word of yours that jumped, or the last noun (failing that, the last word) of an answer given during a jump. Leads fade by 3 a question, yours start 4 higher, and of equals he takes the earliest. With no lead, he goes down his list. He asks about no topic twice in these ten.
 - After two of your topics in a row he goes back to his cards, unless a word of yours hit the pin.

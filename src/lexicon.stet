@@ -17,7 +17,7 @@ pub fn is_adjective(word: Str) -> Bool { adjectives.has(word) }
 
 const senses = all_senses()
 const adjectives = Set.of(adjective_words.words().map(word => "{word}"))
-const fillers = Set.of("{filler_words} {number_words}".words().map(word => "{word}"))
+const fillers = Set.of("{filler_words} {number_words} {title_words}".words().map(word => "{word}"))
 
 fn all_senses() -> Map<Text, Sense> {
   var all = Map<Text, Sense>()
@@ -97,6 +97,8 @@ const number_words = """
   o'clock
   """
 
+const title_words = "dr madam miss mister mr mrs ms sir"
+
 const filler_words = """
   a able about above across actually admit adore after afternoon again against ago ah aint all
   almost alone along already alright also although always am among an and another answer any anybody
@@ -116,7 +118,7 @@ const filler_words = """
   not nothing now nowhere of off often oh ok okay on once only onto or oughtnt our ours out outside
   over own pardon past people perhaps person play please prefer put question quite ran rather read
   recall remember remind ride right rode run said sat saw say see seem seen seldom send sent several
-  shall shant she should shouldnt show since sir sit so some somebody someone something sometimes
+  shall shant she should shouldnt show since sit so some somebody someone something sometimes
   somewhat somewhere soon sorry sort spend spent spread stand start stay still stop stuff such
   suppose sure suspect swear ta take taken taking talk taste tell than thank thanks that the their
   theirs them themselves then there these they theyre thing think thinking this those though thought

@@ -12,7 +12,7 @@ pub fn mentions_in(answer: Str, heard: Set<Text>) -> List<Mention> {
   claim terminates
 
   var found = Map<Text, Sense>()
-  tidy = with_plain_apostrophes(unicode.nfc(answer))
+  tidy = without_title_stops(with_plain_apostrophes(unicode.nfc(answer)))
   for clause in unicode.split_where(tidy, c => c is '.' | '!' | '?' | ',' | ';' | ':') {
     for mention in clause_mentions(clause, heard) {
       thing = number_forms(mention.thing).first_where(form => heard.has(form) or found.has(form))
@@ -28,6 +28,12 @@ pub fn mentions_in(answer: Str, heard: Set<Text>) -> List<Mention> {
 // Keyboards give several marks for one, and the letter "ŉ" has one built in.
 fn with_plain_apostrophes(text: Str) -> Text {
   unicode.split_where(text, c => c is '’' | '‘' | 'ʼ' | '´' | '`').join("'").replace("ŉ", "'n")
+}
+
+// The stop in "Mr. Higgins" ends no sentence.
+fn without_title_stops(take text: Text) -> Text {
+  for title in ["Mr", "Mrs", "Ms", "Dr"] { text = text.replace("{title}.", "{title} ") }
+  text
 }
 
 // The small words before an unknown one hint at what it is: "in the gazebo" is a place.
