@@ -53,6 +53,12 @@ test "a singular and its plural are one thing" {
   expect things("a plan, two planes") == "plan planes"
 }
 
+test "a last s doesn't make a word into an unrelated one" {
+  expect things("two princes, a princess") == "princes princess"
+  expect things("sweets, the news, my shorts, a hiss") == "sweets news shorts hiss"
+  expect things("the others, he owns it, it lasts") == ""
+}
+
 test "the words before an unknown thing say what it is" {
   expect kinds("I was in the gazebo with Hortense, using a theremin")
     == "gazebo:place hortense:person theremin:tool"
