@@ -59,6 +59,17 @@ test "a last s doesn't make a word into an unrelated one" {
   expect things("the others, he owns it, it lasts") == ""
 }
 
+test "whether two words are one thing doesn't depend on which came first" {
+  stem = each("zub", "zuss", "zux", "zuch", "zo", "prince", "needle")
+  endings = ["", "s", "ss", "e", "es", "ess", "ses", "y", "ys", "ie", "ies"]
+  for a in endings {
+    for b in endings {
+      expect mentions_in("{stem}{a} {stem}{b}", Set()).size
+        == mentions_in("{stem}{b} {stem}{a}", Set()).size
+    }
+  }
+}
+
 test "the words before an unknown thing say what it is" {
   expect kinds("I was in the gazebo with Hortense, using a theremin")
     == "gazebo:place hortense:person theremin:tool"
