@@ -61,6 +61,7 @@ test "each card stresses its own word, which an answer can mention" {
   for card in Card.all {
     expect card.question.contains(card.name.upper_ascii())
     expect lexicon.sense_of(card.name) is not none and not lexicon.is_filler(card.name)
+    expect not lexicon.is_adjective(card.name)
   }
 }
 

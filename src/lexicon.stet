@@ -9,9 +9,7 @@ pub data Sense { kind: Kind, is_proper: Bool = false }
 pub fn sense_of(word: Str) -> Sense? { senses.get(word) }
 
 // Whether a word is only grammar, a number or small talk, and names nothing.
-pub fn is_filler(word: Str) -> Bool {
-  fillers.has(word) or word.ends_with("n't") or is_adjective(word)
-}
+pub fn is_filler(word: Str) -> Bool { fillers.has(word) or word.ends_with("n't") }
 
 pub fn is_adjective(word: Str) -> Bool { adjectives.has(word) }
 
@@ -112,19 +110,19 @@ const filler_words = """
   gone got guess ha had hadnt haha half happen hard has hasnt hate have havent having he hear heard
   hello help her here hers herself hey hi hid hide high him himself his hm hmm hold home hope how
   however i idea if im in indeed inside instead into is isnt it its itself ive just keep kept kind
-  knew know known late later least leave left less let like live lol look looking lost lot love made
-  make making man many matter may maybe me mean meant met might mightnt mind mine more morning most
-  much must mustnt my myself nah near need neednt neither never next night no nobody none nope nor
-  not nothing now nowhere of off often oh ok okay on once only onto or oughtnt our ours out outside
-  over own pardon past people perhaps person play please prefer put question quite ran rather read
-  recall remember remind ride right rode run said sat saw say see seem seen seldom send sent several
-  shall shant she should shouldnt show since sit so some somebody someone something sometimes
-  somewhat somewhere soon sorry sort spend spent spread stand start stay still stop stuff such
-  suppose sure suspect swear ta take taken taking talk taste tell than thank thanks that the their
-  theirs them themselves then there these they theyre thing think thinking this those though thought
-  through till time to today together told tomorrow too took toward tried true try trying turn twice
-  uh um under understand unless until up upon us use used using visit wait want was wasnt watch way
-  we wear week well went were werent what whatever when whenever where whether which while who whom
-  whose why will wish with within without wont wore work worse would wouldnt wow yeah year yep yes
-  yesterday yet you your youre yours yourself
+  knew know known lasts late later least leave left less let like live lol look looking lost lot
+  love made make making man many matter may maybe me mean meant met might mightnt mind mine more
+  morning most much must mustnt my myself nah near need neednt neither never next night no nobody
+  none nope nor not nothing now nowhere of off often oh ok okay on once only onto or others oughtnt
+  our ours out outside over own owns pardon past people perhaps person play please prefer put
+  question quite ran rather read recall remember remind ride right rode run said sat saw say see
+  seem seen seldom send sent several shall shant she should shouldnt show since sit so some somebody
+  someone something sometimes somewhat somewhere soon sorry sort spend spent spread stand start stay
+  still stop stuff such suppose sure suspect swear ta take taken taking talk taste tell than thank
+  thanks that the their theirs them themselves then there these they theyre thing think thinking
+  this those though thought through till time to today together told tomorrow too took toward tried
+  true try trying turn twice uh um under understand unless until up upon us use used using visit
+  wait want was wasnt watch way we wear week well went were werent what whatever when whenever where
+  whether which while who whom whose why will wish with within without wont wore work worse would
+  wouldnt wow yeah year yep yes yesterday yet you your youre yours yourself
   """

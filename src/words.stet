@@ -138,7 +138,7 @@ fn names_nothing(word: Str, is_name: Bool, heard: Set<Text>) -> Bool {
   if lexicon.is_filler(word) or (word.size == 1 and word.is_ascii()) { return true }
   if is_name { return false }
   is_verb_or_adverb = word.size > 4 and (word.ends_with("ly") or word.ends_with("ed"))
-  is_doubtful = is_verb_or_adverb or lexicon.is_filler(word.trim_suffix("s"))
+  is_doubtful = is_verb_or_adverb or lexicon.is_filler(without_s(word) else word)
 
   // Once "Ahmed" has been a name, it's still one at the start of a sentence.
   is_doubtful and not number_forms(word).any(form => heard.has(form))
@@ -147,12 +147,18 @@ fn names_nothing(word: Str, is_name: Bool, heard: Set<Text>) -> Bool {
 // The word itself, and then what its singular or its plural might be.
 fn number_forms(word: Str) -> List<Text> {
   var forms: List<Text> = [word]
-  if word.strip_suffix("s") is some(stem) { forms.push(stem) } else { forms.push("{word}s") }
+  if without_s(word) is some(stem) { forms.push(stem) }
+  if not word.ends_with("s") { forms.push("{word}s") }
   if word.strip_suffix("ies") is some(stem) { forms.push("{stem}y") }
   if word.strip_suffix("y") is some(stem) { forms.push("{stem}ies") }
   if word.strip_suffix("es") is some(stem) and takes_es(stem) { forms.push(stem) }
   if takes_es(word) { forms.push("{word}es") }
   forms
+}
+
+// A double s is no ending, so a princess isn't several princes.
+fn without_s(word: Str) -> Str? {
+  if word.ends_with("ss") { none } else { word.strip_suffix("s") }
 }
 
 fn takes_es(word: Str) -> Bool { ["s", "x", "ch", "sh", "o"].any(end => word.ends_with(end)) }
