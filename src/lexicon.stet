@@ -13,6 +13,8 @@ pub fn is_filler(word: Str) -> Bool { fillers.has(word) or word.ends_with("n't")
 
 pub fn is_adjective(word: Str) -> Bool { adjectives.has(word) }
 
+pub fn is_title(word: Str) -> Bool { title_words.words().has(word) }
+
 const senses = all_senses()
 const adjectives = Set.of(adjective_words.words().map(word => "{word}"))
 const fillers = Set.of("{filler_words} {number_words} {title_words}".words().map(word => "{word}"))

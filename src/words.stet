@@ -59,10 +59,14 @@ fn Hint.guess(self, is_capitalized: Bool) -> Sense {
 
 fn clause_mentions(clause: Str, heard: Set<Text>) -> List<Mention> {
   var mentions = List<Mention>(), hint = Hint {}, is_after_guess = false
-  for at, typed in words_of(clause) {
+  words = words_of(clause)
+  for at, typed in words {
     word = without_suffix(without_case(typed))
-    if lexicon.is_adjective(word) { continue }
     is_name = at > 0 and is_capitalized(typed)
+
+    // An adjective is no thing, unless it's someone's name, as in "Mr Brown".
+    is_surname = is_name and lexicon.is_title(words[at - 1].lower_ascii())
+    if lexicon.is_adjective(word) and not is_surname and not heard.has(word) { continue }
     known = known_thing(word)
     if known is none and names_nothing(word, is_name, heard) {
       hint = (if is_after_guess { Hint {} } else { hint }).after(word)

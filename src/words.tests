@@ -94,6 +94,13 @@ test "a title only says that a name follows, wherever it stands" {
   expect things("{lead_in}{title}") == "" and things("{lead_in}{title}".upper_ascii()) == ""
 }
 
+test "a title makes a name of an adjective, and it stays one" {
+  expect kinds("my brown wombat, Mr Brown and Mrs. White")
+    == "wombat:object brown:person white:person"
+  expect mentions_in("Brown did it.", Set.of(["brown"])).map(mention => mention.thing) == ["brown"]
+  expect things("I miss brown bread") == "bread"
+}
+
 test "a noun that ends like a verb or an adverb is still a thing" {
   expect things("Emily quietly hoarded seaweed, and so did Ethelred") == "emily seaweed ethelred"
   expect things("a fly, a sled") == "fly sled"
