@@ -187,6 +187,7 @@ test "a thing is the same in the capitals that he prints, whatever its letters" 
 test "an emoji is no thing, and hides none" {
   expect things(each("I ❤️ it", "1️⃣", "\u{301}", "'\u{FE0F}'")) == ""
   expect things(each("I ❤️cake", "❤️'cake'", "cake❤️")) == "cake"
+  expect things("ℹ️") == "" and things("ℹ️cake") == "cake"
 }
 
 test "any text gives distinct things that are safe to print" (answer: Text) {
