@@ -190,6 +190,12 @@ test "an emoji is no thing, and hides none" {
   expect things("ℹ️") == "" and things("ℹ️cake") == "cake"
 }
 
+test "every emoji is ignored" {
+  for emoji in chars_of("Emoji") {
+    expect things("{emoji} {emoji}\u{FE0F} {emoji}\u{FE0F}cake{emoji}") == "cake"
+  }
+}
+
 test "any text gives distinct things that are safe to print" (answer: Text) {
   found = mentions_in(answer, Set()).map(mention => mention.thing)
   expect Set.of(found).size == found.size
