@@ -105,6 +105,7 @@ fn from_first_letter(part: Str) -> Str {
 
 // Many scripts write their vowels as marks.
 fn is_in_word(c: Char) -> Bool {
+  if c == 'ℹ' { return false }  // Unicode counts this one emoji as a letter.
   unicode.is_letter(c) or c == '\'' or unicode.category(c).label.starts_with("M")
 }
 
