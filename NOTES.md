@@ -4,7 +4,10 @@
 - **Does an answer link to the question too?** The spec only links "the things you mention". Here the word that you were asked about counts as mentioned, since otherwise "My aunt loves it" would link nothing.
 - **Does spreading nervousness calm its source?** Here it doesn't. An answer makes more things nervous, and the guilty ones stay as they were.
 - **Does the examiner know that a cake is missing?** Here he doesn't, since he "sees only the questions, answers and needle readings". The cake is one harmless topic among the others on his list.
-- **Has he named the cake if the sponge is only his motive?** Here he hasn't, and the ending still says that the cake is never mentioned. Only what he accuses you of counts.
+- **Has he named the cake if the sponge is only his motive?** Here he hasn't, and only what he accuses you of counts. So a report that ends "The motive was the GATEAU" can be followed by "The cake is never mentioned" or "Not a word of it is true". Counting the motive would make those games NOT PROVEN or CAUGHT.
+- **Should another word for a thing count as that thing?** Here only Friday's own words do. "Gâteau" and "gateaux" leave the needle still, and if you ate it in the lift and he says ELEVATOR, he has missed it. The alternative is a list of such words.
+- **Should a later answer change what a thing is?** Here it doesn't. After "I play the theremin", it's an object for good, and "with a theremin" can't make it the implement. The alternative is to let "with" or "in" overrule a plain "the".
+- **Is a rough reading of English good enough?** Here word lists decide. "With a saw" and "Will did it" name nothing, since those words are small talk too. A new name that starts a sentence isn't taken for a person, and "my wombat juggles" makes him ask about the JUGGLES. Doing much better would take a dictionary.
 
 ## Rules that must always hold
 1. The examiner can't read my mind. His questions and his theory come from the questions, my answers and the needle's readings, and from nothing else.
@@ -17,7 +20,7 @@
 ## Other rules
 - The cake reads 100, and each link takes its gap off that. A reading of 30 or more is a jump.
 - The needle is read at the words that the examiner stresses, in capitals, and at each thing in your answer. An answer is read before its own link is made.
-- A thing is one word. Case, possessives and simple plurals are ignored, and so are numbers, emoji, titles such as Mr, small talk, and most words that end in -ly or -ed, unless they came up earlier as names. "Not the cake" still mentions the cake, and so does "cake'n'custard".
+- A thing is one word. Case, possessives and simple plurals are ignored, and so are numbers, emoji, titles such as Mr, small talk, and most words that end in -ly or -ed, unless they came up earlier as names. An adjective is a thing only once it has followed a title, as in "Mr Brown". "Not the cake" still mentions the cake, and so does "cake'n'custard".
 - An answer's link has a gap of 8 for up to five things, counting the question's word. Each further thing adds 4, up to 40. If he stressed several words, the answer links to the one that read highest, or the first of equals.
 - For ten questions he takes his strongest lead: a card that's related to a jump, a word of yours that jumped, or the last noun (failing that, the last word) of an answer given during a jump. Leads fade by 3 a question, yours start 4 higher, and of equals he takes the earliest. With no lead, he goes down his list. He asks about no topic twice in these ten.
 - After two of your topics in a row he goes back to his cards, unless a word of yours hit the pin.
@@ -25,9 +28,9 @@
 - The last three questions are line-ups of places, implements and individuals. He adds up to two of yours to each, from the exchanges that read highest.
 - His theory takes the most suspicious jump of each kind. Suspicion is the reading, plus 4 for each other jump at that thing, plus 10 for an object that isn't on his cards. Hitting the pin outweighs everything, and of equals he takes the earliest.
 - Accusing you of eating the gateau or the sponge counts as naming the cake.
-- A blank line is a silent answer. A line that starts with `/` is never an answer, and an unknown command shows the help.
-- `/quit`, or the end of the input, is fleeing. He still writes up what he has seen, including the reading at the question that you left.
+- A blank line is a silent answer. A line that starts with `/` is never an answer, and during the questions an unknown command shows the help.
+- `/quit`, or the end of the input, is fleeing. He still writes up what he has seen, including the reading at the question that you left. Only after `/quit` can you still ask why the needle moved, since Ctrl-D ends the input for good.
 - The seed picks the place, the implement, the witness and the trail from marmalade to the cake. Nothing else is random.
 - When the input isn't a terminal, each line is echoed, so the output reads as a transcript.
 - An explanation quotes only the first 200 bytes of an answer or a word.
-- The exit code is 0 for every ending, and 2 for a bad option or input that can't be read.
+- The exit code is 0 for every ending, 2 for a bad option or input that can't be read, and 101 for output that can't be written.

@@ -20,7 +20,7 @@ Type one answer to a line, in ordinary English. `/mind` shows what makes you ner
           LLAMA       [==========/..........]  50  JUMPS
           (Your answer to question 2 tied LLAMA to MARMALADE.)
 
-You're caught if he names the cake and gets right where you ate it, what with, or who saw. If he gets none of the four, it's the perfect crime.
+You're caught if he accuses you of eating the cake, and gets right where you ate it, what with, or who saw. If he gets none of the four, it's the perfect crime.
 
 ## What's proved
 The numbers are those of the rules in NOTES.md.
@@ -34,15 +34,16 @@ The numbers are those of the rules in NOTES.md.
 
 Also:
 - He has a question for each of thirteen turns and no more, and repeats no topic in the first ten.
-- The verdict follows from the theory and the afternoon as described above.
+- When he picks things of yours for a line-up, they're ones that his theory counts as that kind of thing.
+- Unless you flee, the verdict follows from the theory and the afternoon as described above.
 - A game never panics, whatever is typed. Taking an answer, choosing a question and forming the theory always finish. That doesn't limit their time or memory.
 
 The proofs end at the lines that are read and printed, and assume the standard library's claims.
 
 ## What's only tested
 - Finding the things in an answer, and guessing whether each is a person, a place or an implement. It goes by word lists and the words around it, so he will sometimes ask about a verb.
-- Which lead he follows, which is compared with a plain model on generated interviews, and which of your things join his line-ups.
+- Which lead he follows, which is compared with a plain model on generated interviews. Also which of your things he prefers for his line-ups, and which of two equally suspicious jumps he takes.
 - Friday's memories, and that each ending can be reached.
-- That `main` asks all thirteen questions, and then reports on that interview and judges it by the same afternoon. Also reading a line, the commands, fleeing and the exit codes.
+- That `main` asks all thirteen questions, and that the ending reports on that interview and judges that same theory by the same afternoon. Also reading a line, the commands, fleeing and the exit codes.
 - All that's printed. On generated interviews, the printed chains are read back and checked, the words in capitals are the ones that the needle reads, and the report accuses you of nothing that didn't jump.
-- That the built game finishes on invalid bytes, on answers of 20,000 words and on a word of 200,000 letters. Memory was only measured by hand, at about 320 MB for thirteen answers of 20,000 words.
+- That the built game finishes on invalid bytes, on answers of 20,000 words and on a word of 200,000 letters. Memory was only measured by hand, at about 330 MB for thirteen answers of 20,000 words.
