@@ -147,3 +147,39 @@ test "all that he says and writes is what the transcript gives" (seed: Int, answ
     expect output.contains(unwrapped("(Second Class) === {paragraphs} ==="))
   })
 }
+
+test "the elevator is the lift, and he knows it" with scenarios {
+  with_game(() => {
+    output = played(["The elevator, or the lift.", "/quit"], seed: 4)
+    expected = """
+      YOU:  The elevator, or the lift.
+            LIFT        [=============/.......]  66  JUMPS
+            (Your nerves spread to WEATHER 58.)
+      """
+    expect output.contains(expected) and output.contains("somewhere about the LIFT,")
+    expect output.contains("own words: \"The elevator, or the lift.\"")
+    expect unwrapped(output).contains("in the lift, between floors HE KNOWS")
+  })
+}
+
+test "gateaux in the cellar are the gateau in the basement" with scenarios {
+  with_game(() => {
+    output = played(["Gateaux in the cellar, a closet or the rooftop.", "/quit"], seed: 6)
+    expected = """
+            GATEAU      [===================/.]  96  LEAPS
+            BASEMENT    [=============/.......]  66  JUMPS
+            (Your nerves spread to WEATHER 88, BASEMENT 88, CUPBOARD 88, ROOF 88.)
+      """
+    expect output.contains(expected) and output.count("HE KNOWS") == 2
+  })
+}
+
+test "he prints his own word for a thing, and quotes yours" with scenarios {
+  with_game(() => {
+    answer = "Only in ELEVATORS, with the caretaker's llama."
+    output = unwrapped(played(["Yes.", answer, "/quit", "3"], seed: 3))
+    expect output.contains("YOU: {answer} (Your nerves spread to LIFT 50, JANITOR 50, LLAMA 50.)")
+    expect output.contains("own words: \"{answer}\"")
+      and output.contains("question 2: \"{answer}\"")
+  })
+}
