@@ -1,6 +1,6 @@
 // These tests run the real main on a simulated machine.
 import server/scenarios { becomes_true, run_command, start_command }
-import ./players { Answers, sat_through, typed }
+import ./players { Answers, Twin, Word, sat_through, typed }
 import ./report
 import ./theory
 
@@ -181,5 +181,39 @@ test "he prints his own word for a thing, and quotes yours" with scenarios {
     expect output.contains("YOU: {answer} (Your nerves spread to LIFT 50, JANITOR 50, LLAMA 50.)")
     expect output.contains("own words: \"{answer}\"")
       and output.contains("question 2: \"{answer}\"")
+  })
+}
+
+type Term = plain(Word) | twin(Twin)
+type Terms = List<Term> where it.size <= 8
+
+// Plays a game and asks for every explanation, with each twin typed as `spell` has it.
+fn played_with(answers: [Terms], seed: Int, spell: fn(Twin) -> Text) -> Text {
+  lines = answers.map(
+    terms => terms
+      .map(term => match term {
+        :plain(word) => "{word.name}"
+        :twin(twin) => spell(twin)
+      })
+      .join(" ")
+  )
+
+  unwrapped(played(lines.map(line => line[..]) + ["all"], seed))
+}
+
+test "a word from the list changes nothing but the echo and quotations" (
+  seed: Int,
+  answers: [Terms; 13],
+) with scenarios {
+  with_game(() => {
+    // The brackets show where a twin is echoed or quoted.
+    var output = played_with(answers, seed, twin => "<{twin.other}>")
+    for twin in Twin.all {
+      is_typed = answers.any(terms => terms.has(:twin(twin)))
+      expect output.contains("<{twin.other}>") == is_typed
+      output = output.replace("<{twin.other}>", "<{twin.usual}>")
+    }
+
+    expect output == played_with(answers, seed, twin => "<{twin.usual}>")
   })
 }

@@ -34,3 +34,15 @@ pub fn sat_through(truth: Afternoon, answers: Answers) -> Interview {
   for answer in answers { session.answer(typed(answer)) }
   session
 }
+
+// The words that stand for another, written out from the owner's list.
+pub table Twin | other: Str  | usual: Str {
+  circumflex   | "gâteau"    | "gateau"
+  french       | "gâteaux"   | "gateau"
+  half_french  | "gateaux"   | "gateau"
+  elevator     | "elevator"  | "lift"
+  cellar       | "cellar"    | "basement"
+  closet       | "closet"    | "cupboard"
+  rooftop      | "rooftop"   | "roof"
+  caretaker    | "caretaker" | "janitor"
+}

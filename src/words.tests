@@ -1,3 +1,5 @@
+import ./players { Twin }
+
 fn things(answer: Str) -> Text {
   mentions_in(answer, Set()).map(mention => mention.thing).join(" ")
 }
@@ -51,6 +53,25 @@ test "a singular and its plural are one thing" {
   expect mentions_in("wombats", Set.of(["wombat"]))[0].thing == "wombat"
   expect mentions_in("wombat", Set.of(["wombats"]))[0].thing == "wombats"
   expect things("a plan, two planes") == "plan planes"
+}
+
+test "a word from the list is read as its partner, however it's written and wherever it stands" {
+  twin = each(Twin.all)
+  for frame in ["_", "_s", "_'s", "_s’", "l'_'n'jam", "with Mr _", "in my wobble _ wombat"] {
+    expected = mentions_in(frame.replace("_", twin.usual), Set())
+    expect expected.any(mention => mention.thing == twin.usual)
+    capitalized = twin.other[..1].upper_ascii() + twin.other[1..]
+    for word in [twin.other, capitalized, unicode.upper(twin.other), unicode.nfd(twin.other)] {
+      expect mentions_in(frame.replace("_", word), Set()) == expected
+    }
+  }
+
+  expect things("{twin.other} {twin.usual}, {twin.usual}s {twin.other}s") == twin.usual
+}
+
+test "words that aren't on the list stay apart" {
+  answer = "hoist custodian wardrobe torte cáke gáteau château chateau chateaux cellarer rooftree"
+  expect things(answer) == answer
 }
 
 test "a last s doesn't make a word into an unrelated one" {
