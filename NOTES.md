@@ -5,7 +5,6 @@
 - **Does spreading nervousness calm its source?** Here it doesn't. An answer makes more things nervous, and the guilty ones stay as they were.
 - **Does the examiner know that a cake is missing?** Here he doesn't, since he "sees only the questions, answers and needle readings". The cake is one harmless topic among the others on his list.
 - **Has he named the cake if the sponge is only his motive?** Here he hasn't, and only what he accuses you of counts. So a report that ends "The motive was the GATEAU" can be followed by "The cake is never mentioned" or "Not a word of it is true". Counting the motive would make those games NOT PROVEN or CAUGHT.
-- **Should another word for a thing count as that thing?** Here only Friday's own words do. "Gâteau" and "gateaux" leave the needle still, and if you ate it in the lift and he says ELEVATOR, he has missed it. The alternative is a list of such words.
 - **Should a later answer change what a thing is?** Here it doesn't. After "I play the theremin", it's an object for good, and "with a theremin" can't make it the implement. The alternative is to let "with" or "in" overrule a plain "the".
 - **Is a rough reading of English good enough?** Here word lists decide. "With a saw" and "Will did it" name nothing, since those words are small talk too. A new name that starts a sentence isn't taken for a person, and "my wombat juggles" makes him ask about the JUGGLES. Doing much better would take a dictionary.
 
@@ -16,6 +15,7 @@
 4. The needle plays fair. It shows the strongest chain from a word to the cake, and lies still if there's none.
 5. My answer links the things that I mention, so that nervousness spreads among them. It links nothing else.
 6. Whatever I type, the interview ends in a theory, and he only accuses me of things that made the needle jump.
+7. Using a word from README.md's list in place of its partner changes nothing but the echo and quotations of my answer.
 
 ## Other rules
 - The cake reads 100, and each link takes its gap off that. A reading of 30 or more is a jump.

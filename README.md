@@ -22,6 +22,20 @@ Type one answer to a line, in ordinary English. `/mind` shows what makes you ner
 
 You're caught if he accuses you of eating the cake, and gets right where you ate it, what with, or who saw. If he gets none of the four, it's the perfect crime.
 
+## How your words are read
+These words are the same thing as their partner, on every Friday. They're printed as the partner, except where your answer is echoed or quoted. Case, possessives and simple plurals are ignored, as for any word.
+
+| You type | It's the same as |
+|-|-|
+| gâteau, gâteaux, gateaux | GATEAU |
+| elevator | LIFT |
+| cellar | BASEMENT |
+| closet | CUPBOARD |
+| rooftop | ROOF |
+| caretaker | JANITOR |
+
+No other words are merged, so a wardrobe isn't the cupboard.
+
 ## What's proved
 The numbers are those of the rules in NOTES.md.
 
@@ -42,6 +56,7 @@ The proofs end at the lines that are read and printed, and assume the standard l
 
 ## What's only tested
 - Finding the things in an answer, and guessing whether each is a person, a place or an implement. It goes by word lists and the words around it, so he will sometimes ask about a verb.
+- That a word from the list changes nothing but the echo and quotations (rule 7). Generated games are played both ways, and compared.
 - Which lead he follows, which is compared with a plain model on generated interviews. Also which of your things he prefers for his line-ups, and which of two equally suspicious jumps he takes.
 - Friday's memories, and that each ending can be reached.
 - That `main` asks all thirteen questions, and that the ending reports on that interview and judges that same theory by the same afternoon. Also reading a line, the commands, fleeing and the exit codes.

@@ -8,6 +8,20 @@ pub data Sense { kind: Kind, is_proper: Bool = false }
 
 pub fn sense_of(word: Str) -> Sense? { senses.get(word) }
 
+// A few things go by another word too. The list is the same on every Friday, so it tells the
+// examiner nothing.
+pub fn usual_word(word: Str) -> Text {
+  match word {
+    "gâteau" | "gâteaux" | "gateaux" => "gateau"
+    "elevator" => "lift"
+    "cellar" => "basement"
+    "closet" => "cupboard"
+    "rooftop" => "roof"
+    "caretaker" => "janitor"
+    else => word
+  }
+}
+
 // Whether a word is only grammar, a number or small talk, and names nothing.
 pub fn is_filler(word: Str) -> Bool { fillers.has(word) or word.ends_with("n't") }
 
@@ -49,10 +63,10 @@ const names = """
   """
 
 const places = """
-  allotment attic basement bathroom beach bedroom boardroom canteen castle cellar church cinema
-  circus corridor cupboard elevator farm forest garage garden greenhouse gym hospital hotel house
-  kitchen library lift lighthouse moon museum office park pub roof school sea seaside shed shop
-  station supermarket swamp toilet zoo
+  allotment attic basement bathroom beach bedroom boardroom canteen castle church cinema circus
+  corridor cupboard farm forest garage garden greenhouse gym hospital hotel house kitchen library
+  lift lighthouse moon museum office park pub roof school sea seaside shed shop station supermarket
+  swamp toilet zoo
   """
 
 const place_names = """

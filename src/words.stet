@@ -132,7 +132,8 @@ fn is_suffix(text: Str) -> Bool { text is "s" | "d" | "m" | "ll" | "re" | "ve" }
 
 fn known_thing(word: Str) -> Mention? {
   if lexicon.is_filler(word) { return none }
-  for thing in number_forms(word) {
+  for form in number_forms(word) {
+    thing = lexicon.usual_word(form)
     if lexicon.sense_of(thing) is some(sense) { return Mention { thing, sense } }
   }
 
