@@ -217,3 +217,33 @@ test "a word from the list changes nothing but the echo and quotations" (
     expect output == played_with(answers, seed, twin => "<{twin.usual}>")
   })
 }
+
+// Keeps him on a turnip in this place for twelve questions, and then gives the last answer.
+fn with_decoys(place: Str, last: Str, seed: Int) -> Text {
+  story = "turnip, the {place}, a tuba, Gerald."
+  answers: List<Text> = ["Friday, a {story}"] + List.filled(11, "A {story}") + [last, "/quit"]
+  unwrapped(played(answers.map(answer => answer[..]), seed))
+}
+
+test "it's still the perfect crime if he took the sponge for the motive" with scenarios {
+  with_game(() => {
+    output = with_decoys("shed", "Only my sponge.", seed: 3)
+    expect output.contains("The motive, as so often, was the SPONGE.")
+    expect output.contains(
+      "=== THE PERFECT CRIME === Mr Pell had the cake under his nose, and took it for the motive. "
+        + "He is promoted, and you are asked to judge next year's cakes. You ate the cake he missed it"
+    )
+  })
+}
+
+test "you still get away with it if he took the gateau for the motive" with scenarios {
+  with_game(() => {
+    output = with_decoys("elevator", "Only my gâteau.", seed: 4)
+    expect output.contains("The motive, as so often, was the GATEAU.")
+    expect output.contains(
+      "=== GOT AWAY WITH IT === Mr Pell had the cake under his nose, and took it for the motive. "
+        + "For years he will wake at night with the feeling that he was close. You ate the cake he "
+        + "missed it in the lift, between floors HE KNOWS"
+    )
+  })
+}
