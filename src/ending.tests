@@ -42,3 +42,36 @@ test "each line of the score says whether he knows that fact" {
     expect line.ends_with(if line.contains(fact) { "HE KNOWS" } else { "he missed it" })
   }
 }
+
+// The text from the end of one phrase to the start of another, unwrapped.
+fn between(lines: [Text], start: Str, end: Str) -> Text {
+  text = lines.join(" ").words().list().join(" ")
+  (_, some(rest)) = text.cut_text(start) else panic("the start is printed")
+  (inner, some(_)) = rest.cut_text(end) else panic("the end is printed")
+  inner.trim()
+}
+
+test "an ending never denies what his finding says" {
+  loot = ["turnip", "cake", "gateau", "sponge", "cheesecake"]
+  things = [each(loot), each(loot), each(loot), each("roof", "lift"), each("ruler", "tuba")]
+  lines = after_jumps_at(things + [each("pigeon", "gerald")])
+  finding = between(lines, "It is my finding", "The needle does not lie")
+  ending = between(lines, "be paid.", "You ate the cake")
+
+  cakes = ["the CAKE", "the GATEAU", "the SPONGE"]
+  names_cake = cakes.any(cake => finding.contains(cake))
+  has_detail = ["ROOF", "RULER", "PIGEON"].any(detail => finding.contains(detail))
+  says_eaten = cakes.any(cake => finding.contains("ate {cake}"))
+  is_motive = cakes.any(cake => finding.ends_with("The motive, as so often, was {cake}."))
+  for (remark, is_true) in [
+    ("The cake is never mentioned", not names_cake),
+    ("Not a word of it is true", not names_cake and not has_detail),
+    ("some of it was true", has_detail),
+    ("he was close", has_detail),
+    ("He has the cake", says_eaten),
+    ("the rest is so plainly nonsense", not has_detail),
+    ("took it for the motive", is_motive and not says_eaten),
+  ] {
+    expect is_true or not ending.contains(remark)
+  }
+}
