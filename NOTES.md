@@ -4,7 +4,6 @@
 - **Does an answer link to the question too?** The spec only links "the things you mention". Here the word that you were asked about counts as mentioned, since otherwise "My aunt loves it" would link nothing.
 - **Does spreading nervousness calm its source?** Here it doesn't. An answer makes more things nervous, and the guilty ones stay as they were.
 - **Does the examiner know that a cake is missing?** Here he doesn't, since he "sees only the questions, answers and needle readings". The cake is one harmless topic among the others on his list.
-- **Has he named the cake if the sponge is only his motive?** Here he hasn't, and only what he accuses you of counts. So a report that ends "The motive was the GATEAU" can be followed by "The cake is never mentioned" or "Not a word of it is true". Counting the motive would make those games NOT PROVEN or CAUGHT.
 - **Should a later answer change what a thing is?** Here it doesn't. After "I play the theremin", it's an object for good, and "with a theremin" can't make it the implement. The alternative is to let "with" or "in" overrule a plain "the".
 - **Is a rough reading of English good enough?** Here word lists decide. "With a saw" and "Will did it" name nothing, since those words are small talk too. A new name that starts a sentence isn't taken for a person, and "my wombat juggles" makes him ask about the JUGGLES. Doing much better would take a dictionary.
 
@@ -16,6 +15,7 @@
 5. My answer links the things that I mention, so that nervousness spreads among them. It links nothing else.
 6. Whatever I type, the interview ends in a theory, and he only accuses me of things that made the needle jump.
 7. Using a word from README.md's list in place of its partner changes nothing but the echo and quotations of my answer.
+8. An ending never denies what his finding says.
 
 ## Other rules
 - The cake reads 100, and each link takes its gap off that. A reading of 30 or more is a jump.
@@ -27,7 +27,7 @@
 - A thing is a person, a place, an implement or an object by the word lists, or else by how you first spoke of it clearly. His line-ups and his theory both go by that.
 - The last three questions are line-ups of places, implements and individuals. He adds up to two of yours to each, from the exchanges that read highest.
 - His theory takes the most suspicious jump of each kind. Suspicion is the reading, plus 4 for each other jump at that thing, plus 10 for an object that isn't on his cards. Hitting the pin outweighs everything, and of equals he takes the earliest.
-- Accusing you of eating the gateau or the sponge counts as naming the cake.
+- Accusing you of eating the gateau or the sponge counts as naming the cake. If one of them is only his motive, the verdict and the score don't count it, but GOT AWAY WITH IT and THE PERFECT CRIME say that he had the cake under his nose. A word that's only in his quotation of your answer counts for neither.
 - A blank line is a silent answer. A line that starts with `/` is never an answer, and during the questions an unknown command shows the help.
 - `/quit`, or the end of the input, is fleeing. He still writes up what he has seen, including the reading at the question that you left. Only after `/quit` can you still ask why the needle moved, since Ctrl-D ends the input for good.
 - The seed picks the place, the implement, the witness and the trail from marmalade to the cake. Nothing else is random.

@@ -47,6 +47,7 @@ The numbers are those of the rules in NOTES.md.
 6. **He accuses you only of what jumped.** Each part of his theory is a reading of 30 or more in the transcript, and the most suspicious of its kind. A part is missing only if nothing is left that fits it, and any jump gives him a theory.
 
 Also:
+- If he has the cake, the gateau or the sponge as the deed or the motive, the ending doesn't open with "The cake is never mentioned" or "Not a word of it is true". The rest of rule 8 is only tested.
 - He has a question for each of thirteen turns and no more, and repeats no topic in the first ten.
 - When he picks things of yours for a line-up, they're ones that his theory counts as that kind of thing.
 - Unless you flee, the verdict follows from the theory and the afternoon as described above.
@@ -57,6 +58,7 @@ The proofs end at the lines that are read and printed, and assume the standard l
 ## What's only tested
 - Finding the things in an answer, and guessing whether each is a person, a place or an implement. It goes by word lists and the words around it, so he will sometimes ask about a verb.
 - That a word from the list changes nothing but the echo and quotations (rule 7). Generated games are played both ways, and compared.
+- That the words of an ending never deny his finding (rule 8), for each mix of deed, motive and right or wrong details.
 - Which lead he follows, which is compared with a plain model on generated interviews. Also which of your things he prefers for his line-ups, and which of two equally suspicious jumps he takes.
 - Friday's memories, and that each ending can be reached.
 - That `main` asks all thirteen questions, and that the ending reports on that interview and judges that same theory by the same afternoon. Also reading a line, the commands, fleeing and the exit codes.

@@ -16,7 +16,7 @@ pub fn report_and_verdict(so_far: [Exchange], truth: Afternoon, has_fled: Bool) 
 
   marks = verdict.mark(found, truth)
   outcome = marks.verdict(has_fled)
-  lines += ["", "=== {outcome.title} ===", ""] + paragraph("", outcome.epilogue())
+  lines += ["", "=== {outcome.title} ===", ""] + paragraph("", outcome.epilogue(found))
   lines + [
     "",
     score_line(marks.has_cake, "You ate the cake"),

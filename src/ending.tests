@@ -75,3 +75,17 @@ test "an ending never denies what his finding says" {
     expect is_true or not ending.contains(remark)
   }
 }
+
+fn opening_words(things: Str) -> Text {
+  lines = after_jumps_at(things.words().list())
+  between(lines, "{title(things) else panic("there's a verdict")}", ".")
+}
+
+// He takes the first object for the deed, and the second for the motive.
+test opening_words {
+  "turnip sponge"      => "Mr Pell had the cake under his nose, and took it for the motive"
+  "turnip gateau roof" => "Mr Pell had the cake under his nose, and took it for the motive"
+  "turnip sock sponge" => "Not a word of it is true"
+  "turnip icing roof"  => "The cake is never mentioned"
+  "gateau sponge roof" => "Maureen from Accounts reads the report twice"
+}

@@ -247,3 +247,13 @@ test "you still get away with it if he took the gateau for the motive" with scen
     )
   })
 }
+
+test "a sponge that's only in his quotation doesn't change the ending" with scenarios {
+  with_game(() => {
+    last = "A sponge, a turnip, a sock, the shed, a tuba, Gerald."
+    decoys: List<Str> = List.filled(11, "A turnip, a sock, the shed, Gerald.")
+    output = unwrapped(played(["Friday, a turnip, a sock, a tuba."] + decoys + [last], seed: 3))
+    expect output.contains("own words: \"{last}\"")
+    expect output.contains("=== THE PERFECT CRIME === Not a word of it is true.")
+  })
+}
