@@ -257,3 +257,40 @@ test "a sponge that's only in his quotation doesn't change the ending" with scen
     expect output.contains("=== THE PERFECT CRIME === Not a word of it is true.")
   })
 }
+
+const offer = "To see why it moved, type a question's number, or 'all'. /quit leaves."
+
+test "a slip after the chart just brings the offer again" with scenarios {
+  with_game(() => {
+    expected = """
+         2. MARMALADE   [===========/.........]  58  JUMPS
+
+      {offer}
+      YOU:  why 2
+
+      {offer}
+      YOU:  ...
+
+      {offer}
+      YOU:  14
+      There was no question 14.
+
+      {offer}
+      YOU:  2
+
+      --- Question 2 ---
+      He said MARMALADE, and the needle read 58.
+        MARMALADE 58 -> CAKE 100
+            It had three layers, with marmalade between them.
+
+      {offer}
+      YOU:  /quit
+
+      To relive this Friday, play with --seed 3.
+
+      """
+    output = played(["Yes.", "/quit", "why 2", "", "14", "2", "/quit", "1"], seed: 3)
+    expect output.contains("MARMALADE 58 -> CAKE 100")
+    expect output.ends_with(expected)
+  })
+}
