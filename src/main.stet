@@ -72,6 +72,9 @@ fn sit_through(edit input: io.Reader, edit session: Interview) -> Bool {
 }
 
 fn look_back(edit input: io.Reader, session: Interview) {
+  // Only /quit or the end of the input stops you asking.
+  claim if succeeds { last read_reply returned none }
+
   show(debrief.chart(session))
   loop {
     show(["", debrief.invitation])

@@ -294,3 +294,26 @@ test "a slip after the chart just brings the offer again" with scenarios {
     expect output.ends_with(expected)
   })
 }
+
+type Line = Text where not it.has('\n')
+type Request = number(Int) | all | command(Line) | other(Line) | quit
+
+test "after the chart, every line is heard until /quit or the end of the input" (
+  requests: List<Request>,
+) with scenarios {
+  with_game(() => {
+    lines: List<Text> = requests.map(request => match request {
+      :number(number) => "{number}"
+      :all => "all"
+      :command(name) => "/{name}"
+      :other(line) => line
+      :quit => " /Quit"
+    })
+
+    questions: List<Str> = each(List.filled(13, "No."), ["No.", "/quit"])
+    output = played(questions + lines.map(line => line[..]))
+    heard = lines.find_where(line => line.trim().lower_ascii() == "/quit") else lines.size
+    expect output.lines().count(line => line == debrief.invitation) == heard + 1
+    expect output.ends_with("--seed 1.\n")
+  })
+}
