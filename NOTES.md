@@ -16,6 +16,7 @@
 6. Whatever I type, the interview ends in a theory, and he only accuses me of things that made the needle jump.
 7. Using a word from README.md's list in place of its partner changes nothing but the echo and quotations of my answer.
 8. An ending never denies what his finding says.
+9. Once the chart is shown, only `/quit` or the end of the input stops me asking why the needle moved.
 
 ## Other rules
 - The cake reads 100, and each link takes its gap off that. A reading of 30 or more is a jump.
@@ -30,6 +31,7 @@
 - Accusing you of eating the gateau or the sponge counts as naming the cake. If one of them is only his motive, the verdict and the score don't count it, but GOT AWAY WITH IT and THE PERFECT CRIME say that he had the cake under his nose. A word that's only in his quotation of your answer counts for neither.
 - A blank line is a silent answer. A line that starts with `/` is never an answer, and during the questions an unknown command shows the help.
 - `/quit`, or the end of the input, is fleeing. He still writes up what he has seen, including the reading at the question that you left. Only after `/quit` can you still ask why the needle moved, since Ctrl-D ends the input for good.
+- After the chart, a question's number or `all` is explained, and another number gets "There was no question". Any other line but `/quit` just brings the offer again, even a blank one, a command, or a number too large for 64 bits.
 - The seed picks the place, the implement, the witness and the trail from marmalade to the cake. Nothing else is random.
 - When the input isn't a terminal, each line is echoed, so the output reads as a transcript.
 - An explanation quotes only the first 200 bytes of an answer or a word.

@@ -6,8 +6,7 @@ import ./mind { secret_level }
 import ./screen { gauge, paragraph }
 import ./transcript { Reading }
 
-pub const invitation =
-  "To see why it moved, type a question's number, or 'all'. Anything else leaves."
+pub const invitation = "To see why it moved, type a question's number, or 'all'. /quit leaves."
 
 const max_excerpt_bytes = 200
 
@@ -22,14 +21,14 @@ pub fn chart(session: Interview) -> List<Text> {
   lines
 }
 
-// Returns none if the player didn't ask for an explanation.
-pub fn respond(session: Interview, request: Str) -> List<Text>? {
+// Returns no lines if the player didn't ask for an explanation.
+pub fn respond(session: Interview, request: Str) -> List<Text> {
   count = session.transcript.size
   if request.lower_ascii() == "all" {
     return List.filled_by(count, at => explain_exchange(session, at)).flat_map(lines => lines)
   }
 
-  number = try request.to_int()
+  number = request.to_int() else return []
   if 1 <= number <= count {
     explain_exchange(session, number - 1)
   } else {

@@ -7,7 +7,7 @@ fn after(answers: [Str]) -> Interview {
   session
 }
 
-fn response(session: Interview, request: Str) -> Text? { respond(session, request)?.join("\n") }
+fn response(session: Interview, request: Str) -> Text { respond(session, request).join("\n") }
 
 test "a jump is explained link by link, back to the cake" {
   expected = """
@@ -28,14 +28,14 @@ test "a jump is explained link by link, back to the cake" {
 
 test "a request is a question's number, or all" {
   session = after(["No.", "No."])
-  expect response(session, each("0", "3", "-1"))?.starts_with("There was no question") == true
-  expect response(session, each("", "thanks", "/quit")) is none
-  expect response(session, "ALL")?.count("--- Question") == 2
+  expect response(session, each("0", "3", "-1")).starts_with("There was no question")
+  expect respond(session, each("", "thanks", "/quit", "why 2", "/help")).is_empty()
+  expect response(session, "ALL").count("--- Question") == 2
 }
 
 test "a long answer or word is cut short after 200 bytes" {
   (size, ending) = each((200, ""), (201, "..."))
-  lines = respond(after(["No.", "z".repeat(size), "No."]), "3") else []
+  lines = respond(after(["No.", "z".repeat(size), "No."]), "3")
   expect lines.has("  {"Z".repeat(200)}{ending} 50 -> MARMALADE 58")
   expect lines.has("      \"{"z".repeat(200)}{ending}\"")
 }
@@ -114,5 +114,5 @@ test "the chart has each exchange's highest reading, and 'all' explains every ex
     "   2. MARMALADE   [===========/.........]  58  JUMPS",
     "   3. ICING       [=================/...]  88  LEAPS",
   ]
-  expect respond(session, "all") == ["1", "2", "3"].flat_map(each => respond(session, each) else [])
+  expect respond(session, "all") == ["1", "2", "3"].flat_map(each => respond(session, each))
 }

@@ -79,7 +79,7 @@ fn look_back(edit input: io.Reader, session: Interview) {
   loop {
     show(["", debrief.invitation])
     request = read_reply(edit input) else return
-    show(debrief.respond(session, request) else return)
+    show(debrief.respond(session, request))
   }
 }
 

@@ -116,7 +116,7 @@ test "whatever is typed, there's a report that's safe to print" (replies: List<T
 
 test "afterward you can ask why, until you leave" with scenarios {
   with_game(() => {
-    output = played(List.filled(13, "No.") + ["2", "14", "", "1"])
+    output = played(List.filled(13, "No.") + ["2", "14", "/quit", "1"])
     expect output.contains("   2. MARMALADE   [===========/.........]  58  JUMPS\n")
     expect output.contains("MARMALADE 58 -> CAKE 100") and output.contains("no question 14.")
     expect not output.contains("Nothing in it") and output.ends_with("--seed 1.\n")
@@ -290,7 +290,6 @@ test "a slip after the chart just brings the offer again" with scenarios {
 
       """
     output = played(["Yes.", "/quit", "why 2", "", "14", "2", "/quit", "1"], seed: 3)
-    expect output.contains("MARMALADE 58 -> CAKE 100")
     expect output.ends_with(expected)
   })
 }
@@ -313,7 +312,7 @@ test "after the chart, every line is heard until /quit or the end of the input" 
     questions: List<Str> = each(List.filled(13, "No."), ["No.", "/quit"])
     output = played(questions + lines.map(line => line[..]))
     heard = lines.find_where(line => line.trim().lower_ascii() == "/quit") else lines.size
-    expect output.lines().count(line => line == debrief.invitation) == heard + 1
+    expect output.lines().count(line => line == offer) == heard + 1
     expect output.ends_with("--seed 1.\n")
   })
 }
