@@ -316,3 +316,15 @@ test "after the chart, every line is heard until /quit or the end of the input" 
     expect output.ends_with("--seed 1.\n")
   })
 }
+
+test "there's no offer if the input ended during the questions" with scenarios {
+  with_game(() => {
+    expected = """
+         2. MARMALADE   [===========/.........]  58  JUMPS
+
+      To relive this Friday, play with --seed 3.
+
+      """
+    expect played(["Yes."], seed: 3).ends_with(expected)
+  })
+}
