@@ -86,6 +86,10 @@ fn look_back(edit input: io.Reader, session: Interview) {
 fn play(seed: Int) {
   claim never panics
 
+  // Explanations are offered unless the input has already ended.
+  claim before look_back(_, _) { io.Reader.read_line never returned none }
+  claim if succeeds { look_back called or io.Reader.read_line returned none }
+
   afternoon = Afternoon.from_seed(seed)
   var input = io.stdin(), session = Interview.new(afternoon.guilty_mind())
   show(screen.opening(afternoon))

@@ -328,3 +328,15 @@ test "there's no offer if the input ended during the questions" with scenarios {
     expect played(["Yes."], seed: 3).ends_with(expected)
   })
 }
+
+test "wherever you leave, there's a chart, and an offer unless the input ended first"
+    with scenarios {
+  with_game(() => {
+    count = each(0..=13)
+    last: List<Str> = each([], ["/mind"], ["/quit"])
+    output = played(List.filled(count, "No.") + last)
+    expect output.contains("=== THE CHART ===") and output.ends_with("--seed 1.\n")
+    expect output.contains(offer) == (count == 13 or last == ["/quit"])
+    expect output.contains("=== FLED ===") == (count < 13)
+  })
+}
