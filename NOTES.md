@@ -30,7 +30,8 @@
 - His theory takes the most suspicious jump of each kind. Suspicion is the reading, plus 4 for each other jump at that thing, plus 10 for an object that isn't on his cards. Hitting the pin outweighs everything, and of equals he takes the earliest.
 - Accusing you of eating the gateau or the sponge counts as naming the cake. If one of them is only his motive, the verdict and the score don't count it, but GOT AWAY WITH IT and THE PERFECT CRIME say that he had the cake under his nose. A word that's only in his quotation of your answer counts for neither.
 - A blank line is a silent answer. A line that starts with `/` is never an answer, and during the questions an unknown command shows the help.
-- `/quit`, or the end of the input, is fleeing. He still writes up what he has seen, including the reading at the question that you left. Only after `/quit` can you still ask why the needle moved, since Ctrl-D ends the input for good.
+- `/quit`, or the end of the input, is fleeing. He still writes up what he has seen, including the reading at the question that you left. If the input ended during the questions, there's no offer to explain, and the chart is followed by the seed.
+- A last line with no newline is a line like any other, and the input ends at the prompt after it. So if that line was the last answer or `/quit`, the offer is still shown.
 - After the chart, a question's number or `all` is explained, and another number gets "There was no question". Any other line but `/quit` just brings the offer again, even a blank one, a command, or a number too large for 64 bits.
 - The seed picks the place, the implement, the witness and the trail from marmalade to the cake. Nothing else is random.
 - When the input isn't a terminal, each line is echoed, so the output reads as a transcript.

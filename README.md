@@ -47,7 +47,7 @@ The numbers are those of the rules in NOTES.md.
 6. **He accuses you only of what jumped.** Each part of his theory is a reading of 30 or more in the transcript, and the most suspicious of its kind. A part is missing only if nothing is left that fits it, and any jump gives him a theory.
 
 Also:
-- Once the chart is shown, he goes on taking requests until the reader of lines reports that you've left, or fails (rule 9). That it only reports this for `/quit` and the end of the input is only tested.
+- You're offered explanations unless the input has already ended. After that, the game takes requests until you leave, or the input can't be read (rule 9). That only `/quit` and the end of the input count as leaving is only tested.
 - If he has the cake, the gateau or the sponge as the deed or the motive, the ending doesn't open with "The cake is never mentioned" or "Not a word of it is true". The rest of rule 8 is only tested.
 - He has a question for each of thirteen turns and no more, and repeats no topic in the first ten.
 - When he picks things of yours for a line-up, they're ones that his theory counts as that kind of thing.

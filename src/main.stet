@@ -15,9 +15,15 @@ data Options {
 
 Options is cli.Cli { seed as "--seed N" }
 
+// After /quit the player can still type, but the input ends for good.
+type Exit = quit | end_of_input
+type Reply = line(Text) | left(Exit)
+
 // He hears the line that was just typed, or silence if you left. A command is never an answer.
 claim before Interview.answer(_, answer) {
-  last read_reply returned reply and answer == (reply else "") and not answer.starts_with("/")
+  last read_reply returned reply
+    and answer == (if reply is :line(text) { text } else { "" })
+    and not answer.starts_with("/")
 }
 
 // The question on the screen is the one that he chose.
@@ -27,9 +33,9 @@ fn show(lines: [Text]) {
   for line in lines { Console.print(line) }
 }
 
-// Returns none when the player quits, or the input ends.
-fn read_reply(edit input: io.Reader) -> Text? {
-  reply = (try input.read_line()).utf8_lossy().trim()
+fn read_reply(edit input: io.Reader) -> Reply {
+  line = input.read_line() else return :left(:end_of_input)
+  reply = line.utf8_lossy().trim()
 
   // A terminal has shown the line already.
   if not Terminal.is_terminal(:input) {
@@ -41,44 +47,46 @@ fn read_reply(edit input: io.Reader) -> Text? {
     )
   }
 
-  if reply.lower_ascii() == "/quit" { none } else { reply }
+  if reply.lower_ascii() == "/quit" { :left(:quit) } else { :line(reply) }
 }
 
 // Deals with commands until the player answers, or leaves.
-fn read_answer(edit input: io.Reader, session: Interview) -> Text? {
+fn read_answer(edit input: io.Reader, session: Interview) -> Reply {
   loop {
-    reply = try read_reply(edit input)
-    if not reply.starts_with("/") { return reply }
+    reply = read_reply(edit input)
+    :line(text) = reply else return reply
+    if not text.starts_with("/") { return reply }
     show(
-      if reply.lower_ascii() == "/mind" { screen.nerves(session.mind_now()) } else { screen.help() }
+      if text.lower_ascii() == "/mind" { screen.nerves(session.mind_now()) } else { screen.help() }
     )
   }
 }
 
-// Returns false if the player leaves before the end.
-fn sit_through(edit input: io.Reader, edit session: Interview) -> Bool {
+// Returns how the player left, or none if they stayed to the end.
+fn sit_through(edit input: io.Reader, edit session: Interview) -> Exit? {
   while session.question() is some(question) {
     show(screen.asking(session, question))
-    answer = read_answer(edit input, session) else {
-      session.answer("")  // He has already seen the needle at this question.
-      return false
+    match read_answer(edit input, session) {
+      :line(answer) => session.answer(answer)
+      :left(exit) => {
+        session.answer("")  // He has already seen the needle at this question.
+        return exit
+      }
     }
 
-    session.answer(answer)
     show(screen.answered(session))
   }
 
-  true
+  none
 }
 
 fn look_back(edit input: io.Reader, session: Interview) {
   // Only /quit or the end of the input stops you asking.
-  claim if succeeds { last read_reply returned none }
+  claim if succeeds { last read_reply returned :left(_) }
 
-  show(debrief.chart(session))
   loop {
     show(["", debrief.invitation])
-    request = read_reply(edit input) else return
+    :line(request) = read_reply(edit input) else return
     show(debrief.respond(session, request))
   }
 }
@@ -93,9 +101,10 @@ fn play(seed: Int) {
   afternoon = Afternoon.from_seed(seed)
   var input = io.stdin(), session = Interview.new(afternoon.guilty_mind())
   show(screen.opening(afternoon))
-  has_fled = not sit_through(edit input, edit session)
-  show(ending.report_and_verdict(session.transcript, afternoon, has_fled))
-  look_back(edit input, session)
+  exit = sit_through(edit input, edit session)
+  show(ending.report_and_verdict(session.transcript, afternoon, has_fled: exit is not none))
+  show(debrief.chart(session))
+  if exit != :end_of_input { look_back(edit input, session) }
   show(["", "To relive this Friday, play with --seed {seed}."])
 }
 
