@@ -1,11 +1,7 @@
 # Notes
 
 ## Open questions about the spec
-- **Does an answer link to the question too?** The spec only links "the things you mention". Here the word that you were asked about counts as mentioned, since otherwise "My aunt loves it" would link nothing.
-- **Does spreading nervousness calm its source?** Here it doesn't. An answer makes more things nervous, and the guilty ones stay as they were.
-- **Does the examiner know that a cake is missing?** Here he doesn't, since he "sees only the questions, answers and needle readings". The cake is one harmless topic among the others on his list.
-- **Should a later answer change what a thing is?** Here it doesn't. After "I play the theremin", it's an object for good, and "with a theremin" can't make it the implement. The alternative is to let "with" or "in" overrule a plain "the".
-- **Is a rough reading of English good enough?** Here word lists decide. "With a saw" and "Will did it" name nothing, since those words are small talk too. A new name that starts a sentence isn't taken for a person, and "my wombat juggles" makes him ask about the JUGGLES. Doing much better would take a dictionary.
+None.
 
 ## Rules that must always hold
 1. The examiner can't read my mind. His questions and his theory come from the questions, my answers and the needle's readings, and from nothing else.
@@ -21,11 +17,15 @@
 ## Other rules
 - The cake reads 100, and each link takes its gap off that. A reading of 30 or more is a jump.
 - The needle is read at the words that the examiner stresses, in capitals, and at each thing in your answer. An answer is read before its own link is made.
+- English is read by word lists, with no dictionary. README.md gives the limits of that.
 - A thing is one word. Case, possessives and simple plurals are ignored, and so are numbers, emoji, titles such as Mr, small talk, and most words that end in -ly or -ed, unless they came up earlier as names. An adjective is a thing only once it has followed a title, as in "Mr Brown". "Not the cake" still mentions the cake, and so does "cake'n'custard".
+- An answer links to the question's word too, so "My aunt loves it" ties the aunt to whatever he asked about.
+- Spreading nervousness doesn't calm its source. An answer makes more things nervous, and the guilty ones stay as they were.
+- He doesn't know what is missing. The cake is one harmless topic among the others on his list.
 - An answer's link has a gap of 8 for up to five things, counting the question's word. Each further thing adds 4, up to 40. If he stressed several words, the answer links to the one that read highest, or the first of equals.
 - For ten questions he takes his strongest lead: a card that's related to a jump, a word of yours that jumped, or the last noun (failing that, the last word) of an answer given during a jump. Leads fade by 3 a question, yours start 4 higher, and of equals he takes the earliest. With no lead, he goes down his list. He asks about no topic twice in these ten.
 - After two of your topics in a row he goes back to his cards, unless a word of yours hit the pin.
-- A thing is a person, a place, an implement or an object by the word lists, or else by how you first spoke of it clearly. His line-ups and his theory both go by that.
+- A thing is a person, a place, an implement or an object by the word lists, or else by how you first spoke of it clearly. It keeps that kind, whatever you say later. His line-ups and his theory both go by that.
 - The last three questions are line-ups of places, implements and individuals. He adds up to two of yours to each, from the exchanges that read highest.
 - His theory takes the most suspicious jump of each kind. Suspicion is the reading, plus 4 for each other jump at that thing, plus 10 for an object that isn't on his cards. Hitting the pin outweighs everything, and of equals he takes the earliest.
 - Accusing you of eating the gateau or the sponge counts as naming the cake. If one of them is only his motive, the verdict and the score don't count it, but GOT AWAY WITH IT and THE PERFECT CRIME say that he had the cake under his nose. A word that's only in his quotation of your answer counts for neither.

@@ -1,6 +1,6 @@
 # The Needle Jumps at Marmalade
 
-You ate the office's prize cake. Mr Pell has a lie detector and thirteen harmless questions. The needle jumps at any word that lies near the cake in your mind, and he follows the jumps. Each answer links the things that you mention, so you can spread your nerves to a llama and hope that he follows that instead. At the end he writes up his theory, and you can ask why the needle moved at any question.
+You ate the office's prize cake. Mr Pell has a lie detector and thirteen harmless questions. The needle jumps at any word that lies near the cake in your mind, and he follows the jumps. Each answer links the things that you mention, so you can spread your nerves to a llama and hope that he follows that instead. At the end he writes up his theory, and you can ask why the needle moved at any question, until you type `/quit` or the input ends.
 
     stet build
     tmp/main            # a new Friday afternoon
@@ -23,6 +23,11 @@ Type one answer to a line, in ordinary English. `/mind` shows what makes you ner
 You're caught if he accuses you of eating the cake, and gets right where you ate it, what with, or who saw. If he gets none of the four, it's the perfect crime.
 
 ## How your words are read
+English is read by word lists, with no dictionary, and a thing keeps the kind that it was first clearly given. So:
+- "With a" or "in the" must come at a new word's first use. After "I play the theremin", it's an object for good, and "with a theremin" can't make it the implement.
+- A new name shouldn't start a sentence, or come straight after a comma. "I saw Hortense" names a person, but "Hortense saw me" doesn't.
+- Words such as "saw" or "Will" pass for small talk, so "with a saw" and "Will did it" name nothing.
+
 These words are the same thing as their partner, on every Friday. They're printed as the partner, except where your answer is echoed or quoted. Case, possessives and simple plurals are ignored, as for any word.
 
 | You type | It's the same as |

@@ -222,3 +222,10 @@ test "any text gives distinct things that are safe to print" (answer: Text) {
   expect Set.of(found).size == found.size
   expect found.all(thing => thing != "" and not thing.char_list().any(c => c.is_unsafe_to_print()))
 }
+
+test "the limits that README.md gives for reading English" {
+  expect kinds("I play the theremin. With a theremin!") == "theremin:object"
+  expect kinds("I saw Hortense") == "hortense:person"
+  expect kinds(each("Hortense saw me", "Yes, Hortense")) == "hortense:stray"
+  expect things(each("with a saw", "Will did it")) == ""
+}
