@@ -2,8 +2,13 @@
 # Plays the built game, $PROGRAM, through a pipe.
 set -eu
 
-yes 'My llama likes it.' | "$PROGRAM" --seed 1 > out
+# Lines after the thirteenth only bring the offer again, and /quit leaves though the input goes on.
+# The output is capped, so that a game that never leaves can't fill the disk.
+{ yes 'My llama likes it.' | head -n 20; yes /quit; } |
+  { "$PROGRAM" --seed 1; echo "exit $?"; } | head -n 1000 > out
 grep -q 'Question 13 of 13' out
+test "$(grep -c '^To see why it moved' out)" -eq 8
+test "$(tail -n 1 out)" = 'exit 0'
 
 # Bytes that aren't text, and a terminal's escapes, don't reach the screen.
 printf '\377\376\n\033[2Jllama\r\nno newline' | "$PROGRAM" > out
