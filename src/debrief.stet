@@ -60,7 +60,7 @@ fn explain_reading(session: Interview, at: Size, speaker: Str, reading: Reading)
     why = match link.origin {
       :memory(thought) => thought
       :answer(when) => {
-        answer = excerpt(session.transcript[when].answer)
+        answer = excerpt(session.transcript[when].answer else "")
         "You tied them together at question {when + 1}: \"{answer}\""
       }
     }

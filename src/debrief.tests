@@ -77,7 +77,8 @@ fn really_ties(
     })
 
   exchange = earlier.get((number.to_int() else 0) - 1) else return false
-  answer == " \"{exchange.answer}\""
+  typed = exchange.answer else return false
+  answer == " \"{typed}\""
     and 8 <= gap <= 40
     and things.all(thing => exchange.readings().any(reading => reading.thing == thing))
 }

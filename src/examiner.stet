@@ -83,7 +83,7 @@ type Impression = alarming | silent | long_winded | promising | dull
 
 fn impression(exchange: Exchange) -> Impression {
   if exchange.peak() == pin_level { return :alarming }
-  if exchange.answer.is_blank() { return :silent }
+  if exchange.answer is some(answer) and answer.is_blank() { return :silent }
   if exchange.mentions.size > 6 { return :long_winded }
   if exchange.peak() >= jump_level { :promising } else { :dull }
 }

@@ -16,7 +16,7 @@ pub type Interview {
   }
   // The things in each answer come from its words and the transcript before it.
   claim every at, exchange in @transcript {
-    words.mentions_in(exchange.answer, things_heard(@transcript[..at])) == exchange.mentions
+    words.mentions_in(exchange.answer else "", things_heard(@transcript[..at])) == exchange.mentions
   }
   // The needle is read at every word that he stresses, and at every thing that you mention.
   claim every exchange in @transcript {
@@ -56,7 +56,8 @@ pub fn Interview.read_needle(self, things: [Text]) -> List<Reading> {
   things.map(thing => Reading { thing, level: @mind_now().level(thing) })
 }
 
-pub fn Interview.answer(edit self, answer: Str) {
+// Pass none for leaving, which isn't the same as saying nothing.
+pub fn Interview.answer(edit self, answer: Str?) {
   require @transcript.size < examiner.question_count
 
   claim never panics
@@ -77,7 +78,7 @@ pub fn Interview.answer(edit self, answer: Str) {
       + [link_from(@transcript[old @transcript.size], old @transcript.size)]
 
   question = @question() else panic("the interview isn't over")
-  mentions = words.mentions_in(answer, things_heard(@transcript))
+  mentions = words.mentions_in(answer else "", things_heard(@transcript))
   exchange = Exchange {
     question,
     asked: @read_needle(question.stressed),

@@ -52,3 +52,10 @@ test "a plural is the same thing as a word from an earlier answer" {
   expect after(["", "A wombat.", "Wombats!"]).transcript[2].said
     == [Reading { thing: "wombat", level: 50 }]
 }
+
+test "leaving is no answer, but the needle has been read at that question" {
+  var session = after([""])
+  session.answer(none)
+  expect session.transcript[0].answer == "" and session.transcript[1].answer is none
+  expect session.transcript[1].readings() == [Reading { thing: "marmalade", level: 58 }]
+}

@@ -19,11 +19,12 @@ Options is cli.Cli { seed as "--seed N" }
 type Exit = quit | end_of_input
 type Reply = line(Text) | left(Exit)
 
-// He hears the line that was just typed, or silence if you left. A command is never an answer.
+// He hears the line that was just typed, or nothing if you left. A command is never an answer.
 claim before Interview.answer(_, answer) {
-  last read_reply returned reply
-    and answer == (if reply is :line(text) { text } else { "" })
-    and not answer.starts_with("/")
+  last read_reply returned reply and match reply {
+    :line(text) => answer == text and not text.starts_with("/")
+    :left(_) => answer is none
+  }
 }
 
 // The question on the screen is the one that he chose.
@@ -69,7 +70,7 @@ fn sit_through(edit input: io.Reader, edit session: Interview) -> Exit? {
     match read_answer(edit input, session) {
       :line(answer) => session.answer(answer)
       :left(exit) => {
-        session.answer("")  // He has already seen the needle at this question.
+        session.answer(none)  // He has already seen the needle at this question.
         return exit
       }
     }

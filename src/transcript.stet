@@ -29,8 +29,8 @@ pub data Question { purpose: Purpose, text: Text, stressed: List<Text> } where s
 
 pub data Exchange {
   question: Question,
-  asked: List<Reading>,  // for each stressed word
-  answer: Text,
+  asked: List<Reading>,     // for each stressed word
+  answer: Text?,            // none if you left instead
   mentions: List<Mention>,  // the things in the answer
   said: List<Reading>,      // for each of those things
 }
