@@ -1,9 +1,8 @@
 // How the examiner picks his next question. He has the transcript and his cards, and nothing else.
-import unicode
 import ./cards { Card, LineUp }
 import ./leads { Lead }
 import ./lexicon { Kind }
-import ./transcript { Exchange, Glossary, Question, jump_level, pin_level, was_asked }
+import ./transcript { Exchange, Glossary, Question, in_capitals, jump_level, pin_level, was_asked }
 
 // A baker's dozen.
 pub const question_count = 13
@@ -41,7 +40,7 @@ fn topic_question(so_far: [Exchange]) -> Question {
 fn line_up_question(so_far: [Exchange], line_up: LineUp) -> Question {
   usual = cards.usual_suspects(line_up).words().map(word => "{word}")
   stressed = usual + guests(so_far, line_up.kind, usual)
-  list = stressed.map(word => unicode.upper(word)).join(", ")
+  list = in_capitals(stressed)
   text = "{remark(so_far)} {line_up.preamble} {list}. {cards.closing_words(line_up)}"
   Question { purpose: :line_up, text, stressed }
 }

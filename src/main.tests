@@ -340,3 +340,15 @@ test "wherever you leave, there's a chart, and an offer unless the input ended f
     expect output.contains("=== FLED ===") == (count < 13)
   })
 }
+
+test "he voices a doubt after all else that the answer prints" with scenarios {
+  with_game(() => {
+    expected = """
+            (You named nothing, so your nerves have nowhere to go.)
+      PELL: LLAMA. And nothing to say about it. Invented, I think.
+
+      --- Question 4 of 13 ---
+      """
+    expect played(["Yes.", "Only with my aunt and her llama.", each("No.", "")]).contains(expected)
+  })
+}

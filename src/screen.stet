@@ -1,6 +1,7 @@
 // What the player reads during the interview. Each function returns whole lines.
 import unicode
 import unicode/wrapping
+import ./doubts
 import ./examiner
 import ./interview { Interview }
 import ./memories { Afternoon }
@@ -81,7 +82,8 @@ fn first_thought(guilty: Mind, thing: Str) -> Text {
   }
 }
 
-// What the latest answer did: the words that the needle caught, and where your nerves went.
+// What the latest answer did: the words that the needle caught, where your nerves went, and what he
+// has begun to doubt.
 pub fn answered(session: Interview) -> List<Text> {
   require session.transcript.size > 0
 
@@ -97,6 +99,7 @@ pub fn answered(session: Interview) -> List<Text> {
     lines += thinks("You named nothing, so your nerves have nowhere to go.")
   }
 
+  if doubts.objection(session.transcript) is some(objection) { lines += says(objection) }
   lines
 }
 

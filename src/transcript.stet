@@ -74,3 +74,6 @@ pub fn Glossary.phrase(self, thing: Str) -> Text {
   word = unicode.upper(thing)
   if sense.kind is :stray { "'{word}'" } else if sense.is_proper { word } else { "the {word}" }
 }
+
+// Things as he lists them, as in "LLAMA, GERALD".
+pub fn in_capitals(things: [Text]) -> Text { things.map(thing => unicode.upper(thing)).join(", ") }
