@@ -1,5 +1,6 @@
 // How the examiner picks his next question. He has the transcript and his cards, and nothing else.
 import ./cards { Card, LineUp }
+import ./doubts { Doubts }
 import ./leads { Lead }
 import ./lexicon { Kind }
 import ./transcript { Exchange, Glossary, Question, in_capitals, jump_level, pin_level, was_asked }
@@ -46,16 +47,18 @@ fn line_up_question(so_far: [Exchange], line_up: LineUp) -> Question {
 }
 
 // The things of this kind that you mentioned while the needle was highest. Of equals, he takes the
-// most recent.
+// most recent. He passes over any that he doubts.
 fn guests(so_far: [Exchange], kind: Kind, usual: [Text]) -> List<Text> {
   // His theory goes by the same glossary, so it can use a jump at any of them.
   claim every thing in result { Glossary.new(so_far).sense(thing).kind == kind }
 
   glossary = Glossary.new(so_far)
+  doubts = Doubts.new(so_far)
   var chosen = List<Text>()
   for exchange in so_far.reversed().sorted_by(each => -each.peak()) {
     for mention in reverse exchange.mentions {
       if chosen.size == guest_count { return chosen }
+      if doubts.has(mention.thing) { continue }
       if glossary.sense(mention.thing).kind == kind and not usual.has(mention.thing) {
         chosen.push_unique(mention.thing)
       }

@@ -68,7 +68,10 @@ test "each card stresses its own word, which an answer can mention" {
 test "he ends with three line-ups, and adds what you mentioned at the highest readings" {
   // These peak at 0, at 58 for marmalade, and at 66 for the roof.
   answers: List<Str> = ["The zoo.", "In the gazebo.", "The shed, the roof, Gerald and a tuba."]
-  asked = topics(afternoon(:hid_swan).guilty_mind(), answers + List.filled(9, "No."))
+
+  // His sixth question is about the tuba, which has to be backed up.
+  later: List<Str> = ["No.", "No.", "For toast."] + List.filled(6, "No.")
+  asked = topics(afternoon(:hid_swan).guilty_mind(), answers + later)
   expect asked.ends_with(
     "basement cupboard lift roof shed gazebo "
       + "protractor ruler shoehorn trowel tuba "
@@ -77,9 +80,15 @@ test "he ends with three line-ups, and adds what you mentioned at the highest re
 }
 
 test "a line-up takes at most two of yours, and of equals the most recent" {
-  answers: List<Str> = ["The zoo.", "The shed.", "The pub, the zoo, the farm.", "The zoo."]
+  answers: List<Str> = ["The pub.", "The shed.", "The pub, the zoo, the farm.", "The zoo."]
   asked = topics(Mind.new("arson"), answers + List.filled(6, "No."))
   expect asked.ends_with("basement cupboard lift roof zoo farm")
+}
+
+test "a line-up passes over a doubted thing for the next that fits, but keeps its usual suspects" {
+  answers: List<Str> = ["The pub.", "The farm."] + List.filled(3, "The zoo, the roof.")
+  asked = topics(Mind.new("arson"), answers + List.filled(5, "No."))
+  expect asked.ends_with("basement cupboard lift roof farm pub")
 }
 
 test "a line-up goes by what a thing was when you first spoke of it clearly" {

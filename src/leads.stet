@@ -1,5 +1,6 @@
 // Which jump the examiner follows next.
 import ./cards { Card }
+import ./doubts { Doubts }
 import ./transcript { Exchange, Purpose, pin_level, was_asked }
 
 // He likes what you bring up yourself a little better than his own cards.
@@ -21,11 +22,13 @@ pub fn best_lead(so_far: [Exchange]) -> Lead? {
   claim result is none or any exchange in so_far { has_jump(exchange) }
 
   is_wary = is_out_of_patience(so_far)
+  doubts = Doubts.new(so_far)
   var open = List<Lead>()
   for at, exchange in so_far {
     age = so_far.size - 1 - at
     for lead in leads_from(exchange, so_far[..at + 1], is_wary) {
       if was_asked(so_far, lead.thing) { continue }
+      if lead.purpose is :volunteered and doubts.has(lead.thing) { continue }
       open.push(Lead { ..lead, strength: lead.strength - staleness * age })
     }
   }

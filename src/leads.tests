@@ -1,5 +1,5 @@
 import ./lexicon { Sense }
-import ./players { Answers, sat_through }
+import ./players { Answers, doubted_by_model, sat_through }
 import ./memories { Afternoon }
 import ./transcript { Question, Reading }
 import ./words { Mention }
@@ -50,26 +50,48 @@ test "after two of your topics, only the pin keeps him from his cards" {
   expect topic(led + [turn("tuba", 0, [("shed", 100)])]) == "shed"
 }
 
+// Drags a thing in twice, while the needle lies still.
+fn rehearsing(thing: Str) -> List<Exchange> {
+  [turn("weather", 0, [(thing, 0)]), turn("stapler", 0, [(thing, 0)])]
+}
+
+test "he drops your lead to a thing that he doubts, and takes no other word in its place" {
+  last = turn("traffic", 50, [("llama", 0), ("tuba", each(0, 60))])
+  expect topic(rehearsing("tuba") + [last]) == "jam"
+  expect topic(rehearsing("llama") + [last]) == "tuba"
+}
+
+test "a lead that you gave him before the doubt is dropped too" {
+  expect topic([turn("traffic", 50, [("tuba", 90)])] + rehearsing("tuba")) == "jam"
+}
+
+test "his cards still lead from a doubted thing, and to one" {
+  expect topic(rehearsing("traffic") + [turn("fern", 0, [("traffic", 50)])]) == "jam"
+  lead = best_lead(rehearsing("jam") + [turn("traffic", 50, [("jam", 0)])])
+  expect lead == Lead { thing: "jam", purpose: :follow_up("traffic"), strength: 50 }
+}
+
 // Every lead that NOTES.md gives him, with its strength. This shares nothing with `best_lead` but
 // the cards.
 fn modelled_leads(so_far: [Exchange]) -> List<(Text, Int)> {
   topics = so_far.map(exchange => exchange.question.stressed[0])
   is_wary =
     so_far.size >= 2 and so_far.last_items(2).all(each => each.question.purpose is :volunteered)
+  doubted = doubted_by_model(so_far)
   var all = List<(Text, Int)>()
   for at, exchange in so_far {
     fade = 3 * (so_far.size - 1 - at)
     jumps = (exchange.asked + exchange.said).filter(reading => reading.level >= 30)
     peak = jumps.map(jump => jump.level).max() else continue
     for word in exchange.said {
-      if word.level >= if is_wary { 100 } else { 30 } {
+      if not doubted.has(word.thing) and word.level >= if is_wary { 100 } else { 30 } {
         all.push((word.thing, word.level + 4 - fade))
       }
     }
 
     fresh = exchange.mentions.filter(mention => not topics[..at + 1].has(mention.thing))
     nouns = fresh.filter(mention => mention.sense.kind != :stray)
-    if not is_wary and (fresh + nouns).last() is some(last) {
+    if not is_wary and (fresh + nouns).last() is some(last) and not doubted.has(last.thing) {
       all.push((last.thing, peak + 4 - fade))
     }
 
