@@ -99,7 +99,7 @@ test "a twitch is shown too, and /mind keeps up with your answers" with scenario
 
 test "an answer is made safe wherever it's quoted" with scenarios {
   with_game(() => {
-    output = played(["Yes.", "A \u{1B}[2J turnip.", "No.", "/quit", "3"])
+    output = played(["Yes.", "A \u{1B}[2J turnip.", "For toast.", "/quit", "3"])
     expect output.contains("own words: \"A ") and output.contains("at question 2: \"A ")
     expect not output.contains("\u{1B}")
   })
@@ -218,16 +218,25 @@ test "a word from the list changes nothing but the echo and quotations" (
   })
 }
 
-// Keeps him on a turnip in this place for twelve questions, and then gives the last answer.
-fn with_decoys(place: Str, last: Str, seed: Int) -> Text {
-  story = "turnip, the {place}, a tuba, Gerald."
-  answers: List<Text> = ["Friday, a {story}"] + List.filled(11, "A {story}") + [last, "/quit"]
-  unwrapped(played(answers.map(answer => answer[..]), seed))
-}
+const prize_turnip = """
+  Maureen, the shed, a tuba, a turnip.
+  For a turnip.
+  I had a turnip on Friday.
+  With my turnip.
+  Only the turnip.
+  I have it on a boat.
+  No.
+  On the carpet.
+  Like a prize turnip.
+  A prize for my turnip.
+  The shed, with a sausage.
+  The tuba was the prize for my turnip.
+  Only my sponge.
+  """
 
 test "it's still the perfect crime if he took the sponge for the motive" with scenarios {
   with_game(() => {
-    output = with_decoys("shed", "Only my sponge.", seed: 3)
+    output = unwrapped(played(prize_turnip.lines(), seed: 3))
     expect output.contains("The motive, as so often, was the SPONGE.")
     expect output.contains(
       "=== THE PERFECT CRIME === Mr Pell had the cake under his nose, and took it for the motive. "
@@ -238,7 +247,10 @@ test "it's still the perfect crime if he took the sponge for the motive" with sc
 
 test "you still get away with it if he took the gateau for the motive" with scenarios {
   with_game(() => {
-    output = with_decoys("elevator", "Only my gâteau.", seed: 4)
+    start: List<Str> =
+      ["Frosting.", "Frosting on a turnip.", "Like a carpet."] + List.filled(4, "No.")
+    end: List<Str> = ["Frosting.", "A sock.", "No.", "No.", "No.", "Only my gâteau."]
+    output = unwrapped(played(start + end, seed: 4))
     expect output.contains("The motive, as so often, was the GATEAU.")
     expect output.contains(
       "=== GOT AWAY WITH IT === Mr Pell had the cake under his nose, and took it for the motive. "
@@ -250,9 +262,9 @@ test "you still get away with it if he took the gateau for the motive" with scen
 
 test "a sponge that's only in his quotation doesn't change the ending" with scenarios {
   with_game(() => {
-    last = "A sponge, a turnip, a sock, the shed, a tuba, Gerald."
-    decoys: List<Str> = List.filled(11, "A turnip, a sock, the shed, Gerald.")
-    output = unwrapped(played(["Friday, a turnip, a sock, a tuba."] + decoys + [last], seed: 3))
+    last = "A sponge, a turnip, frosting, the shed, a tuba, Maureen."
+    decoys: List<Str> = ["Maureen, the shed, a tuba, frosting.", "A turnip.", "A sock."]
+    output = unwrapped(played(decoys + List.filled(9, "No.") + [last], seed: 3))
     expect output.contains("own words: \"{last}\"")
     expect output.contains("=== THE PERFECT CRIME === Not a word of it is true.")
   })

@@ -51,6 +51,6 @@ fn named_in(text: Str) -> List<Text> {
 }
 
 test "a thing keeps the kind that it had when you first spoke of it clearly" {
-  expect written(["No.", "gazebo", "in the gazebo", "with the gazebo"])[0]
+  expect written(["No.", "gazebo", "tea in the gazebo", "with the gazebo"])[0]
     .contains("somewhere about the GAZEBO, acting alone.")
 }

@@ -1,5 +1,6 @@
 // What the examiner concludes. Like his questions, it comes from the transcript alone.
 import ./cards { Card }
+import ./doubts { Doubts }
 import ./lexicon { Kind }
 import ./transcript { Exchange, Glossary, Reading, pin_level }
 
@@ -32,7 +33,8 @@ pub fn form_theory(transcript: [Exchange]) -> Theory uses nothing {
   claim is_founded(result.place, transcript) and is_founded(result.tool, transcript)
   claim is_founded(result.accomplice, transcript)
 
-  // Each part is the most suspicious jump of its kind, and is only missing if there's no such jump.
+  // Each part is the most suspicious jump of its kind that counts, and is only missing if none
+  // does.
   spec jumps = jumps_in(transcript)
   spec senses = Glossary.new(transcript)
   claim is_best(result.deed, [:object, :stray], none, jumps, senses)
@@ -57,7 +59,22 @@ pub fn form_theory(transcript: [Exchange]) -> Theory uses nothing {
 
 fn is_loot(kind: Kind) -> Bool { kind is :object | :stray }
 
-// Every jump, with the most suspicious first. Nothing outweighs hitting the pin.
+// The jumps that he goes by. For a doubted thing, that's only its first reading, if that jumped.
+fn trusted_jumps(transcript: [Exchange]) -> List<Reading> {
+  claim result == jumps_in(transcript)
+
+  doubts = Doubts.new(transcript)
+  var jumps = List<Reading>(), already_read = Set<Text>()
+  for reading in transcript.flat_map(exchange => exchange.readings()) {
+    if already_read.has(reading.thing) { continue }
+    if doubts.has(reading.thing) { already_read.add(reading.thing) }
+    if reading.is_jump() { jumps.push(reading) }
+  }
+
+  jumps
+}
+
+// Those jumps, with the most suspicious first. Nothing outweighs hitting the pin.
 fn ranked_jumps(transcript: [Exchange], glossary: Glossary) -> List<Reading> {
   claim every jump in result { is_founded(jump, transcript) }
   claim is_permutation(result, jumps_in(transcript))
@@ -67,7 +84,7 @@ fn ranked_jumps(transcript: [Exchange], glossary: Glossary) -> List<Reading> {
     }
   }
 
-  jumps = transcript.flat_map(exchange => exchange.readings()).filter(each => each.is_jump())
+  jumps = trusted_jumps(transcript)
   var counts = Map<Text, Int>()
   for at, jump in jumps {
     invariant every thing: Text {
@@ -95,7 +112,19 @@ spec fn is_founded(part: Reading?, transcript: [Exchange]) -> Bool {
 }
 
 spec fn jumps_in(transcript: [Exchange]) -> [Reading] {
-  transcript.flat_map(exchange => exchange.asked + exchange.said).filter(each => each.level >= 30)
+  counted(readings_in(transcript), Doubts.new(transcript))
+}
+
+spec fn readings_in(transcript: [Exchange]) -> [Reading] {
+  transcript.flat_map(exchange => exchange.asked + exchange.said)
+}
+
+// Every jump counts, unless he doubts the thing and it had been read before.
+spec fn counted(readings: [Reading], doubts: Doubts) -> [Reading] {
+  last = readings.last() else return []
+  earlier = readings[..readings.size - 1]
+  is_discounted = doubts.has(last.thing) and any other in earlier { other.thing == last.thing }
+  counted(earlier, doubts) + if last.level >= 30 and not is_discounted { [last] } else { [] }
 }
 
 // The numbers are written out, so that a slip in a constant above breaks the proof.
@@ -128,10 +157,11 @@ spec fn fits(jump: Reading, kinds: [Kind], taken: Text?, glossary: Glossary) -> 
   kinds.has(glossary.sense(jump.thing).kind) and jump.thing != taken
 }
 
-// He overlooks no jump, whichever of you said the word.
+// He overlooks no jump at a thing that he doesn't doubt, whichever of you said the word.
 pub proof fn any_jump_gives_a_theory(transcript: [Exchange], exchange: Exchange, jump: Reading) {
   require transcript.has(exchange) and jump.level >= 30
   require exchange.asked.has(jump) or exchange.said.has(jump)
+  require not Doubts.new(transcript).has(jump.thing)
   claim jumps_in(transcript).has(jump)
   claim not form_theory(transcript).evidence().is_empty()
 }

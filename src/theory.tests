@@ -17,7 +17,7 @@ fn concluded(answers: [Str]) -> Text {
 test "left to himself, he gets it all" { expect concluded([]) == "cake roof ruler pigeon icing" }
 
 test "a story that's told at a high reading replaces the true details" {
-  story = List.filled(6, "No.") + ["I was in the shed with Gerald and a trombone."]
+  story = List.filled(6, "No.") + ["I was in the shed with Gerald and a trombone.", "For tea."]
   expect concluded(story) == "cake shed trombone gerald icing"
 }
 
@@ -33,24 +33,24 @@ test "with no jumps, he has no theory" { expect form_theory([]).evidence().is_em
 
 test "an object of your own outweighs the card that it was linked to" {
   var session = Interview.new(truth.guilty_mind())
-  for answer in ["No.", "On a turnip.", "No."] { session.answer(answer) }
+  for answer in ["No.", "On a turnip.", "For tea."] { session.answer(answer) }
   found = form_theory(session.transcript)
   expect found.deed == Reading { thing: "turnip", level: 50 }
   expect found.motive == Reading { thing: "marmalade", level: 58 }
 }
 
-// The deed, when he has asked about each of these things and got that reading.
-fn deed_after(readings: [(Str, Int)]) -> Text? {
-  so_far = readings.map(((thing, level)) => Exchange {
+// He asks about each of these things, and gets that reading.
+fn asked_about(readings: [(Str, Int)]) -> List<Exchange> {
+  readings.map(((thing, level)) => Exchange {
     question: Question { purpose: :routine, text: "", stressed: [thing] },
     asked: [Reading { thing, level }],
     answer: "",
     mentions: [],
     said: [],
   })
-
-  form_theory(so_far).deed?.thing
 }
+
+fn deed_after(readings: [(Str, Int)]) -> Text? { form_theory(asked_about(readings)).deed?.thing }
 
 test deed_after {
   [("jam", 29)]                           => none
@@ -63,4 +63,36 @@ test deed_after {
   [("jam", 61), ("turnip", 50)]           => "jam"
   [("jam", 51), ("wobble", 50)]           => "jam"
   [("turnip", 99), ("jam", 100)]          => "jam"
+}
+
+// His theory after you've dragged a thing in at each of these readings, and jam has read this
+// level.
+fn after_dragging(thing: Str, levels: [Int], jam: Int) -> Theory {
+  form_theory(
+    levels.map(level => Exchange {
+      question: Question { purpose: :routine, text: "", stressed: ["fern"] },
+      asked: [Reading { thing: "fern", level: 0 }],
+      answer: "",
+      mentions: [],
+      said: [Reading { thing, level }],
+    }) + asked_about([("jam", jam)])
+  )
+}
+
+test "he goes by a doubted thing's first reading, and it's no suspect if that was no jump" {
+  expect after_dragging("tea", [29, 90], jam: 0).deed == Reading { thing: "tea", level: 90 }
+  expect after_dragging("tea", [29, 90, 90], jam: 0).deed is none
+  expect after_dragging("tea", [30, 90, 90], jam: 0).deed == Reading { thing: "tea", level: 30 }
+}
+
+test "a doubted thing loses the 4 for each other jump, but keeps its 10" {
+  expect after_dragging("tea", [50, 50, 50], jam: 51).deed?.thing == "jam"
+  expect after_dragging("turnip", [50, 50, 50], jam: 60).deed?.thing == "turnip"
+  expect after_dragging("turnip", [50, 50, 50], jam: 61).deed?.thing == "jam"
+}
+
+test "the first reading counts even if he said the word" {
+  // The weather lies still at his first question, and reads 92 after that.
+  expect concluded(["Cake."] + List.filled(2, "The weather.")).ends_with(" weather")
+  expect concluded(["Cake."] + List.filled(3, "The weather.")).ends_with(" icing")
 }

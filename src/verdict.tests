@@ -21,7 +21,8 @@ const story = "I was in the shed with Gerald and a trombone."
 test "plain denials get you caught" (truth: Afternoon) { expect outcome(truth, [], 0) == :caught }
 
 test "a good story at the last moment spoils his case" (truth: Afternoon) {
-  expect outcome(truth, [story], 100) == :not_proven
+  // He asks about the last thing, and doubts it, so that mustn't be part of the story.
+  expect outcome(truth, ["{story} And a turnip."], 100) == :not_proven
 }
 
 test "keeping the decoys warm gets you off" (truth: Afternoon) {
