@@ -1,7 +1,8 @@
 // The examiner's write-up of his theory.
 import unicode
+import ./doubts { Doubts }
 import ./theory { Theory }
-import ./transcript { Exchange, Glossary, Reading }
+import ./transcript { Exchange, Glossary, Reading, in_capitals }
 
 // Returns the report's paragraphs.
 pub fn write_up(so_far: [Exchange], found: Theory) -> List<Text> uses nothing {
@@ -22,7 +23,9 @@ pub fn write_up(so_far: [Exchange], found: Theory) -> List<Text> uses nothing {
     paragraphs.push("Nor can I forget the subject's own words: \"{answer}\"")
   }
 
-  paragraphs + [recommendation(found, glossary)]
+  paragraphs.push(recommendation(found, glossary))
+  if postscript(so_far, found) is some(text) { paragraphs.push(text) }
+  paragraphs
 }
 
 fn finding(found: Theory, glossary: Glossary) -> Text {
@@ -97,4 +100,11 @@ fn recommendation(found: Theory, glossary: Glossary) -> Text {
 
   if steps.is_empty() { return "I recommend a second, longer interview." }
   "I recommend that {steps.join(", that ")}, and that my mileage be paid."
+}
+
+// Names the doubted things that have no part in his theory, if there are any.
+fn postscript(so_far: [Exchange], found: Theory) -> Text? {
+  accused = found.evidence().map(reading => reading.thing)
+  dismissed = Doubts.new(so_far).things().filter(thing => not accused.has(thing))
+  if dismissed.is_empty() { none } else { "P.S. I was not taken in by {in_capitals(dismissed)}." }
 }

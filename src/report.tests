@@ -1,6 +1,6 @@
 import ./interview { Interview }
 import ./memories { Afternoon }
-import ./players { Answers, sat_through }
+import ./players { Answers, doubted_by_model, sat_through }
 
 fn written(answers: [Str]) -> List<Text> {
   var session = Interview.new(Afternoon.from_seed(1).guilty_mind())
@@ -21,13 +21,19 @@ test "the report tells the theory, and cites the needle and the subject" {
   ]
 }
 
+test "the P.S. names the doubted things that have no part in his theory" {
+  expect written(List.filled(4, "A turnip, the roof, wobble.")).last()
+    == "P.S. I was not taken in by TURNIP, WOBBLE."
+  expect written(List.filled(4, "The roof.")).all(paragraph => not paragraph.starts_with("P.S."))
+}
+
 test "he makes do when little or nothing jumped" {
   expect written(["No."])[0].starts_with("The needle never jumped.")
   expect written(["The roof."])[0]
     == "It is my finding that the subject did something, somewhere about the ROOF, acting alone."
 }
 
-test "the report names all of his theory, and nothing that didn't jump" (
+test "the report names all of his theory, and only its P.S. names what didn't jump" (
   truth: Afternoon,
   answers: Answers,
 ) {
@@ -36,7 +42,12 @@ test "the report names all of his theory, and nothing that didn't jump" (
     so_far = whole[..count]
     found = theory.form_theory(so_far)
     jumps = so_far.flat_map(each => each.asked + each.said).filter(each => each.level >= 30)
-    paragraphs = write_up(so_far, found)
+    var paragraphs = write_up(so_far, found)
+    dismissed = doubted_by_model(so_far).filter(thing => not named_in(paragraphs[0]).has(thing))
+    if not dismissed.is_empty() {
+      expect paragraphs.pop() == "P.S. I was not taken in by {dismissed.join(", ").upper_ascii()}."
+    }
+
     expect named_in(paragraphs.join(" ")).all(thing => jumps.any(jump => jump.thing == thing))
     expect named_in(paragraphs[0]) == found.evidence().map(reading => reading.thing)
     expect paragraphs[0].starts_with("The needle never jumped.") == jumps.is_empty()
