@@ -39,6 +39,11 @@ pub fn Doubts.has(self, thing: Str) -> Bool {
 // All that he doubts, in the order that you first dragged it in.
 pub fn Doubts.things(self) -> List<Text> { @drags.keys().filter(thing => @has(thing)) }
 
+// In the same order, whether or not he doubts them.
+pub fn Doubts.dragged_in_twice(self) -> List<Text> {
+  @drags.keys().filter(thing => @drags.get(thing) == 2)
+}
+
 // What he says after the latest answer, if it gave him new doubts.
 pub fn objection(so_far: [Exchange]) -> Text? uses nothing {
   last = try so_far.last()

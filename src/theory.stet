@@ -11,6 +11,9 @@ const repeat_bonus = 4
 // This is a little more than a tight link loses, so a good decoy can outweigh its source.
 const discovery_bonus = 10
 
+// A jump, and how suspicious he finds it.
+pub data Suspect { jump: Reading, suspicion: Int }
+
 // Each part is the reading that he rests it on, or none if nothing of the right kind jumped.
 pub data Theory {
   deed: Reading?,  // what the crime was done to
@@ -44,17 +47,21 @@ pub fn form_theory(transcript: [Exchange]) -> Theory uses nothing {
   claim is_best(result.accomplice, [:person], none, jumps, senses)
 
   glossary = Glossary.new(transcript)
-  suspects = ranked_jumps(transcript, glossary)
-  deed = suspects.first_where(jump => is_loot(glossary.sense(jump.thing).kind))
+  suspects = ranked_suspects(transcript, glossary)
+  deed = leader(suspects, jump => is_loot(glossary.sense(jump.thing).kind))
   Theory {
     deed,
-    motive: suspects.first_where(jump => {
+    motive: leader(suspects, jump => {
       is_loot(glossary.sense(jump.thing).kind) and jump.thing != deed?.thing
     }),
-    place: suspects.first_where(jump => glossary.sense(jump.thing).kind is :place),
-    tool: suspects.first_where(jump => glossary.sense(jump.thing).kind is :tool),
-    accomplice: suspects.first_where(jump => glossary.sense(jump.thing).kind is :person),
+    place: leader(suspects, jump => glossary.sense(jump.thing).kind is :place),
+    tool: leader(suspects, jump => glossary.sense(jump.thing).kind is :tool),
+    accomplice: leader(suspects, jump => glossary.sense(jump.thing).kind is :person),
   }
+}
+
+fn leader(suspects: [Suspect], is_fit: fn(Reading) -> Bool) -> Reading? {
+  suspects.first_where(suspect => is_fit(suspect.jump))?.jump
 }
 
 fn is_loot(kind: Kind) -> Bool { kind is :object | :stray }
@@ -75,12 +82,16 @@ fn trusted_jumps(transcript: [Exchange]) -> List<Reading> {
 }
 
 // Those jumps, with the most suspicious first. Nothing outweighs hitting the pin.
-fn ranked_jumps(transcript: [Exchange], glossary: Glossary) -> List<Reading> {
-  claim every jump in result { is_founded(jump, transcript) }
-  claim is_permutation(result, jumps_in(transcript))
+pub fn ranked_suspects(transcript: [Exchange], glossary: Glossary) -> List<Suspect> {
+  claim every suspect in result { is_founded(suspect.jump, transcript) }
+  claim is_permutation(result.map(suspect => suspect.jump), jumps_in(transcript))
+  claim every suspect in result {
+    suspect.suspicion == suspicion(suspect.jump, jumps_in(transcript), glossary)
+  }
+
   claim every i in 0..result.size {
     every j in i..result.size {
-      not outweighs(result[j], result[i], jumps_in(transcript), glossary)
+      not outweighs(result[j].jump, result[i].jump, jumps_in(transcript), glossary)
     }
   }
 
@@ -98,11 +109,13 @@ fn ranked_jumps(transcript: [Exchange], glossary: Glossary) -> List<Reading> {
     counts.get(jump.thing) == jumps.count(other => other.thing == jump.thing)
   }
 
-  jumps.sorted_by(jump => {
+  suspects = jumps.map(jump => {
     is_discovery = glossary.sense(jump.thing).kind is :object and Card.from_name(jump.thing) is none
     bonus = repeat_bonus * (counts[jump.thing] - 1) + if is_discovery { discovery_bonus } else { 0 }
-    (jump.level != pin_level, -(jump.level + bonus))
+    Suspect { jump, suspicion: jump.level + bonus }
   })
+
+  suspects.sorted_by(suspect => (suspect.jump.level != pin_level, -suspect.suspicion))
 }
 
 spec fn is_founded(part: Reading?, transcript: [Exchange]) -> Bool {

@@ -1,0 +1,67 @@
+// What the examiner has made of things so far. This comes from the transcript alone.
+import unicode
+import ./doubts { Doubts }
+import ./lexicon { Kind }
+import ./theory { Suspect }
+import ./transcript { Exchange, Glossary, in_capitals, pin_level }
+
+const suspects_in_a_row = 3
+
+pub data Page {
+  crime: List<Suspect>,  // what could be the deed or the motive
+  place: List<Suspect>,
+  tool: List<Suspect>,
+  accomplice: List<Suspect>,
+  twice: List<Text>,
+  doubted: List<Text>,
+}
+
+pub fn page(so_far: [Exchange]) -> Page uses nothing {
+  glossary = Glossary.new(so_far)
+  ranked = theory.ranked_suspects(so_far, glossary)
+  doubts = Doubts.new(so_far)
+  Page {
+    crime: leading(ranked, [:object, :stray], glossary),
+    place: leading(ranked, [:place], glossary),
+    tool: leading(ranked, [:tool], glossary),
+    accomplice: leading(ranked, [:person], glossary),
+    twice: doubts.dragged_in_twice(),
+    doubted: doubts.things(),
+  }
+}
+
+// The first few different things of these kinds, each at its highest suspicion.
+fn leading(ranked: [Suspect], kinds: [Kind], glossary: Glossary) -> List<Suspect> {
+  var row = List<Suspect>()
+  while row.size < suspects_in_a_row {
+    next = ranked.first_where(suspect => {
+      thing = suspect.jump.thing
+      kinds.has(glossary.sense(thing).kind) and row.all(listed => listed.jump.thing != thing)
+    }) else break
+
+    row.push(next)
+  }
+
+  row
+}
+
+// Each row's heading and its entries, which may be empty.
+pub fn Page.rows(self) -> List<(Text, Text)> {
+  [
+    ("Crime:", with_suspicion(@crime)),
+    ("Place:", with_suspicion(@place)),
+    ("Implement:", with_suspicion(@tool)),
+    ("Accomplice:", with_suspicion(@accomplice)),
+    ("Twice:", in_capitals(@twice)),
+    ("Doubted:", in_capitals(@doubted)),
+  ]
+}
+
+fn with_suspicion(row: [Suspect]) -> Text {
+  entries = row.map(suspect => {
+    word = unicode.upper(suspect.jump.thing)
+    if suspect.jump.level == pin_level { "{word} (pin)" } else { "{word} {suspect.suspicion}" }
+  })
+
+  entries.join(", ")
+}
