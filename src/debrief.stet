@@ -21,8 +21,9 @@ pub fn chart(session: Interview) -> List<Text> {
   lines
 }
 
-// Returns no lines if the player didn't ask for an explanation.
+// Returns no lines if the player didn't ask for an explanation, or for his notebook.
 pub fn respond(session: Interview, request: Str) -> List<Text> {
+  if request.lower_ascii() == "/notes" { return screen.notes(session.transcript) }
   count = session.transcript.size
   if request.lower_ascii() == "all" {
     return List.filled_by(count, at => explain_exchange(session, at)).flat_map(lines => lines)

@@ -78,19 +78,28 @@ pub fn Interview.answer(edit self, answer: Str?) {
       + [link_from(@transcript[old @transcript.size], old @transcript.size)]
 
   question = @question() else panic("the interview isn't over")
+  exchange = @exchange(question, answer)
+  var next = copy @mind_now()
+  next.associate(link_from(exchange, @transcript.size))
+  @transcript.push(exchange)
+  @minds.push(next)
+}
+
+// What he'd have seen if you left now, which includes the readings at the question that's waiting.
+pub fn Interview.transcript_if_left(self) -> List<Exchange> {
+  question = @question() else return @transcript
+  @transcript + [@exchange(question, none)]
+}
+
+fn Interview.exchange(self, question: Question, answer: Str?) -> Exchange {
   mentions = words.mentions_in(answer else "", things_heard(@transcript))
-  exchange = Exchange {
+  Exchange {
     question,
     asked: @read_needle(question.stressed),
     answer,
     mentions,
     said: @read_needle(mentions.map(mention => mention.thing)),
   }
-
-  var next = copy @mind_now()
-  next.associate(link_from(exchange, @transcript.size))
-  @transcript.push(exchange)
-  @minds.push(next)
 }
 
 // An answer ties what it mentions together, and to the word in the question that struck you most.

@@ -57,9 +57,11 @@ fn read_answer(edit input: io.Reader, session: Interview) -> Reply {
     reply = read_reply(edit input)
     :line(text) = reply else return reply
     if not text.starts_with("/") { return reply }
-    show(
-      if text.lower_ascii() == "/mind" { screen.nerves(session.mind_now()) } else { screen.help() }
-    )
+    show(match text.lower_ascii() {
+      "/mind" => screen.nerves(session.mind_now())
+      "/notes" => screen.notes(session.transcript_if_left())
+      else => screen.help()
+    })
   }
 }
 

@@ -364,3 +364,76 @@ test "he voices a doubt after all else that the answer prints" with scenarios {
     expect played(["Yes.", "Only with my aunt and her llama.", each("No.", "")]).contains(expected)
   })
 }
+
+// Each page of the notebook that was shown, without its opening line.
+fn pages_in(output: Str) -> List<Text> {
+  shown = output.split_text("      (You read his notebook, upside down.)\n").list()
+  shown[1..].map(rest => {
+    lines = rest.lines()
+    lines[..lines.find_where(line => not line.starts_with("      ")) else lines.size].join("\n")
+  })
+}
+
+test "the notebook counts the question that's waiting, and that question still waits"
+    with scenarios {
+  with_game(() => {
+    expected = """
+      YOU:  /Notes
+            (You read his notebook, upside down.)
+            Crime:      MARMALADE 58
+            Place:      -
+            Implement:  -
+            Accomplice: LLAMA 50
+            Twice:      -
+            Doubted:    -
+      YOU:  No.
+            (You named nothing, so your nerves have nowhere to go.)
+      PELL: LLAMA. And nothing to say about it. Invented, I think.
+      """
+    expect played(["Yes.", "Only with my aunt and her llama.", "/Notes", "No."]).contains(expected)
+  })
+}
+
+// The things in a row of the notebook, or in one of his lists, without their numbers.
+fn things_between(text: Str, start: Str, end: Str) -> List<Text> {
+  (_, some(rest)) = text.cut_text(start) else return []
+  words = rest.cut_text(end).0.words().map(word => "{word}")
+  words.filter(word => word.bytes.all(byte => byte is 'A'..='Z'))
+}
+
+type AnswerCount = Int where 0 <= it < 13
+
+test "the notebook leads with the theory that he writes if you leave then" (
+  seed: Int,
+  answers: Answers,
+  count: AnswerCount,
+) with scenarios {
+  with_game(() => {
+    lines = answers[..count].map(answer => typed(answer))
+    output = played(lines.map(line => line[..]) + ["/notes", "/quit", "/notes"], seed)
+    [page, final_page] = pages_in(output) else panic("the notebook is shown twice")
+    expect final_page == page
+
+    crime = things_between(page, "Crime:", "Place:")
+    motive = crime[min(crime.size, 1)..].first_items(1)
+    leaders = crime.first_items(1)
+      + things_between(page, "Place:", "Implement:").first_items(1)
+      + things_between(page, "Implement:", "Accomplice:").first_items(1)
+      + things_between(page, "Accomplice:", "Twice:").first_items(1)
+      + motive
+    expect leaders == things_between(output, "The needle does not lie:", ".")
+  })
+}
+
+test "reading the notebook changes nothing" (seed: Int, answers: Answers) with scenarios {
+  with_game(() => {
+    lines = answers.map(answer => typed(answer)).map(line => line[..])
+    var output = played(lines.flat_map(line => ["/notes", "/notes", line]) + ["all"], seed)
+    for page in pages_in(output) {
+      output =
+        output.replace("YOU:  /notes\n      (You read his notebook, upside down.)\n{page}\n", "")
+    }
+
+    expect output == played(lines + ["all"], seed)
+  })
+}

@@ -6,7 +6,8 @@ import ./examiner
 import ./interview { Interview }
 import ./memories { Afternoon }
 import ./mind { Mind }
-import ./transcript { Question, Reading, jump_level, pin_level }
+import ./notebook
+import ./transcript { Exchange, Question, Reading, jump_level, pin_level }
 
 const page_width = 78
 const dial_width = 20
@@ -112,4 +113,13 @@ pub fn nerves(guilty: Mind) -> List<Text> {
 
 fn with_levels(guilty: Mind, things: [Text]) -> Text {
   things.map(thing => "{unicode.upper(thing)} {guilty.level(thing)}").join(", ")
+}
+
+pub fn notes(so_far: [Exchange]) -> List<Text> {
+  var lines = thinks("You read his notebook, upside down.")
+  for (heading, entries) in notebook.page(so_far).rows() {
+    lines += paragraph("      {heading.pad_end(12)}", if entries == "" { "-" } else { entries })
+  }
+
+  lines
 }
