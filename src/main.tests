@@ -437,3 +437,14 @@ test "reading the notebook changes nothing" (seed: Int, answers: Answers) with s
     expect output == played(lines + ["all"], seed)
   })
 }
+
+test "the opening and the help tell of his notebook and his doubts" with scenarios {
+  with_game(() => {
+    expected = """
+      Type your answers. /mind shows your nerves, /help shows this, and /quit flees.
+      /notes shows what he suspects. He doubts a thing that you drag in three times,
+      or that you can't back up with another when he asks about it.
+      """
+    expect played(["/help"]).count(expected) == 2
+  })
+}

@@ -46,8 +46,12 @@ pub fn help() -> List<Text> {
     + "question. So when the needle jumps, bring up a turnip. He drops a false trail as it cools, "
     + "so warm it with a word that has jumped already. Keep him off the cake, and give him a "
     + "better story: a place, an implement and an accomplice."
+  warning =
+    "/notes shows what he suspects. He doubts a thing that you drag in three times, or that "
+      + "you can't back up with another when he asks about it."
   paragraph("", advice)
     + ["", "Type your answers. /mind shows your nerves, /help shows this, and /quit flees."]
+    + paragraph("", warning)
 }
 
 pub fn gauge(reading: Reading, label: Str = "") -> Text {
