@@ -448,3 +448,287 @@ test "the opening and the help tell of his notebook and his doubts" with scenari
     expect played(["/help"]).count(expected) == 2
   })
 }
+
+// What the output shows of his beliefs: his doubts, his notebook, his evidence and the verdict.
+fn beliefs_in(output: Str) -> Text {
+  starts = ["      Crime:", "The needle does not lie:", "P.S.", "=== "]
+  var kept = List<Str>(), is_wanted = false
+  for line in output.lines() {
+    if line == "" or line.starts_with("YOU:") { is_wanted = false }
+    if starts.any(start => line.starts_with(start)) { is_wanted = true }
+    if line.starts_with("=== CONFIDENTIAL") or line == "=== THE CHART ===" { is_wanted = false }
+    if line.strip_prefix("PELL: ") is some(speech) { is_wanted = speech[1] is 'A'..='Z' }
+    if is_wanted { kept.push(line) }
+  }
+
+  kept.join("\n")
+}
+
+test "he forgets an invented accomplice" with scenarios {
+  with_game(() => {
+    replies = [
+      "/notes",
+      "Yes.",
+      "Only with my aunt and her llama.",
+      "/notes",
+      "No.",
+      "/notes",
+      "/quit",
+      "/quit",
+    ]
+    expected = """
+            Crime:      -
+            Place:      -
+            Implement:  -
+            Accomplice: -
+            Twice:      -
+            Doubted:    -
+            Crime:      MARMALADE 58
+            Place:      -
+            Implement:  -
+            Accomplice: LLAMA 50
+            Twice:      -
+            Doubted:    -
+      PELL: LLAMA. And nothing to say about it. Invented, I think.
+            Crime:      MARMALADE 58
+            Place:      -
+            Implement:  -
+            Accomplice: -
+            Twice:      -
+            Doubted:    LLAMA
+      The needle does not lie: MARMALADE 58.
+      P.S. I was not taken in by LLAMA.
+      === FLED ===
+      """
+    expect beliefs_in(played(replies, seed: 3)) == expected
+  })
+}
+
+test "leaving isn't having nothing to say" with scenarios {
+  with_game(() => {
+    replies = ["Yes.", "Only with my aunt and her llama.", "/notes", "/quit", "/NOTES", "/quit"]
+    expected = """
+            Crime:      MARMALADE 58
+            Place:      -
+            Implement:  -
+            Accomplice: LLAMA 50
+            Twice:      -
+            Doubted:    -
+      The needle does not lie: MARMALADE 58, LLAMA 50.
+      === FLED ===
+            Crime:      MARMALADE 58
+            Place:      -
+            Implement:  -
+            Accomplice: LLAMA 50
+            Twice:      -
+            Doubted:    -
+      """
+    expect beliefs_in(played(replies, seed: 3)) == expected
+  })
+}
+
+test "plurals and listed words count toward three times" with scenarios {
+  with_game(() => {
+    replies = [
+      "Good for a turnip in the cellar.",
+      "On a turnip, in the basement, with Gerald.",
+      "Gerald has turnips.",
+      "Gerald, a sock, the cellar.",
+      "/notes",
+      "/quit",
+      "3",
+      "/quit",
+    ]
+    expected = """
+      PELL: TURNIP. That makes three times. Rehearsed, I think.
+      PELL: BASEMENT. That makes three times. Rehearsed, I think.
+            Crime:      ORANGE 72, MARMALADE 58
+            Place:      -
+            Implement:  -
+            Accomplice: GERALD 58
+            Twice:      GERALD
+            Doubted:    TURNIP, BASEMENT
+      The needle does not lie: ORANGE 72, GERALD 50, MARMALADE 58.
+      P.S. I was not taken in by TURNIP, BASEMENT.
+      === FLED ===
+      """
+    expect beliefs_in(played(replies, seed: 3)) == expected
+  })
+}
+
+test "doubting the real implement and witness doesn't clear them" with scenarios {
+  with_game(() => {
+    replies = [
+      "The roof, the trowel, the pigeon, the cake.",
+      "The cake, the pigeon, the trowel, the roof.",
+      "The roof, the trowel, the pigeon, the cake.",
+      "/notes",
+      "/quit",
+      "/quit",
+    ]
+    expected = """
+      PELL: TROWEL, PIGEON. That makes three times. Rehearsed, I think.
+            Crime:      CAKE (pin), ICING 88
+            Place:      ROOF 104
+            Implement:  TROWEL 60
+            Accomplice: PIGEON 52
+            Twice:      ROOF, CAKE
+            Doubted:    TROWEL, PIGEON
+      The needle does not lie: CAKE 100, ROOF 92, TROWEL 60, PIGEON 52, ICING 88.
+      === FLED ===
+      """
+    expect beliefs_in(played(replies, seed: 3)) == expected
+  })
+}
+
+test "ties go to the earliest, and long lists wrap" with scenarios {
+  with_game(() => {
+    replies: List<Text> = [
+      "Friday, a turnip, a sock, a banana, a potato, a sausage, a lemon, "
+        + "the carpet, the porridge, the lighthouse.",
+      "A lemon, a sausage, a potato, a banana, a sock, a turnip, "
+        + "the carpet, the porridge, the lighthouse.",
+      "/notes",
+      "The porridge, the lighthouse, "
+        + "the carpet, a lemon, a sausage, a potato, a banana, a sock, a turnip.",
+      "/notes",
+      "/quit",
+      "/quit",
+    ]
+    expected = """
+            Crime:      FRIDAY 74, LEMON 48, SAUSAGE 48
+            Place:      LIGHTHOUSE 46
+            Implement:  -
+            Accomplice: -
+            Twice:      TURNIP, SOCK, BANANA, POTATO, SAUSAGE, LEMON, CARPET,
+                        PORRIDGE, LIGHTHOUSE
+            Doubted:    -
+      PELL: TURNIP, SOCK, BANANA, POTATO, SAUSAGE, LEMON, CARPET, PORRIDGE. That
+            makes three times. Rehearsed, I think.
+            Crime:      FRIDAY 74
+            Place:      LIGHTHOUSE 50
+            Implement:  -
+            Accomplice: -
+            Twice:      LIGHTHOUSE
+            Doubted:    TURNIP, SOCK, BANANA, POTATO, SAUSAGE, LEMON, CARPET,
+                        PORRIDGE
+      The needle does not lie: FRIDAY 70, LIGHTHOUSE 42.
+      P.S. I was not taken in by TURNIP, SOCK, BANANA, POTATO, SAUSAGE, LEMON,
+      CARPET, PORRIDGE.
+      === FLED ===
+      """
+    expect beliefs_in(played(replies.map(reply => reply[..]), seed: 4)) == expected
+  })
+}
+
+test "a story that's backed up is still the perfect crime" with scenarios {
+  with_game(() => {
+    replies = [
+      "Fine. Maureen gave me a tuba, in the shed.",
+      "Only in the shed.",
+      "Like a turnip.",
+      "No.",
+      "My uncle.",
+      "Only with gravy.",
+      "/notes",
+      "No.",
+      "No.",
+      "No.",
+      "No.",
+      "The shed.",
+      "The tuba.",
+      "No.",
+      "/notes",
+      "/quit",
+    ]
+    expected = """
+            Crime:      TURNIP 70, MARMALADE 58
+            Place:      SHED 72
+            Implement:  -
+            Accomplice: MAUREEN 80, UNCLE 52
+            Twice:      SHED
+            Doubted:    -
+      PELL: GRAVY. And nothing to say about it. Invented, I think.
+      The needle does not lie: RIBBON 86, SHED 68, TUBA 68, MAUREEN 76, ORANGE 72.
+      P.S. I was not taken in by GRAVY.
+      === THE PERFECT CRIME ===
+            Crime:      RIBBON 86, ORANGE 72, TURNIP 70
+            Place:      SHED 80, ROOF 66
+            Implement:  TUBA 72, TROWEL 60
+            Accomplice: MAUREEN 84, UNCLE 56, PIGEON 52
+            Twice:      SHED
+            Doubted:    GRAVY
+      """
+    expect beliefs_in(played(replies, seed: 3)) == expected
+  })
+}
+
+test "a doubted accomplice stays if her first reading jumped" with scenarios {
+  with_game(() => {
+    replies: List<Str> = ["Maureen, the shed, a tuba.", "Maureen."] + List.filled(11, "No.")
+    expected = """
+      PELL: MAUREEN. And nothing to say about it. Invented, I think.
+      PELL: TUBA. And nothing to say about it. Invented, I think.
+      The needle does not lie: CAKE 100, SHED 68, TROWEL 60, MAUREEN 76, ICING 88.
+      P.S. I was not taken in by TUBA.
+      === CAUGHT ===
+            Crime:      CAKE (pin), ICING 88, RIBBON 86
+            Place:      SHED 68, ROOF 66
+            Implement:  TROWEL 60
+            Accomplice: MAUREEN 76, PIGEON 52
+            Twice:      -
+            Doubted:    MAUREEN, TUBA
+      """
+    expect beliefs_in(played(replies + ["/notes"], seed: 3)) == expected
+  })
+}
+
+test "a doubted turnip gives way to a prize" with scenarios {
+  with_game(() => {
+    expected = """
+      PELL: TURNIP. That makes three times. Rehearsed, I think.
+      PELL: BOAT. And nothing to say about it. Invented, I think.
+      The needle does not lie: PRIZE 80, SHED 68, TUBA 68, MAUREEN 76, SPONGE 90.
+      P.S. I was not taken in by TURNIP, BOAT.
+      === THE PERFECT CRIME ===
+            Crime:      PRIZE 92, SPONGE 90, FRIDAY 74
+            Place:      SHED 72, ROOF 66
+            Implement:  TUBA 72, TROWEL 60
+            Accomplice: MAUREEN 84, PIGEON 52
+            Twice:      PRIZE
+            Doubted:    TURNIP, BOAT
+      """
+    expect beliefs_in(played(prize_turnip.lines() + ["/notes"], seed: 3)) == expected
+  })
+}
+
+test "a rehearsed story gets you caught" with scenarios {
+  with_game(() => {
+    story: List<Str> = ["Friday, a turnip, the shed, a tuba, Gerald."]
+      + List.filled(11, "A turnip, the shed, a tuba, Gerald.")
+    expected = """
+      PELL: TURNIP, SHED, TUBA. That makes three times. Rehearsed, I think.
+      PELL: GERALD. That makes three times. Rehearsed, I think.
+      The needle does not lie: SPONGE 90, ROOF 66, TROWEL 60, PIGEON 52, FRIDAY 70.
+      P.S. I was not taken in by TURNIP, SHED, TUBA, GERALD.
+      === CAUGHT ===
+      """
+    expect beliefs_in(played(story + ["Only my sponge."], seed: 3)) == expected
+  })
+}
+
+test "a rehearsed story can't hide the real place" with scenarios {
+  with_game(() => {
+    story: List<Str> = ["Friday, a turnip, the elevator, a tuba, Gerald."]
+      + List.filled(11, "A turnip, the elevator, a tuba, Gerald.")
+    expected = """
+      PELL: TURNIP, LIFT, TUBA. That makes three times. Rehearsed, I think.
+      PELL: GERALD. That makes three times. Rehearsed, I think.
+      The needle does not lie: GATEAU 96, LIFT 66, PROTRACTOR 60, JANITOR 52, FRIDAY
+      70.
+      P.S. I was not taken in by TURNIP, TUBA, GERALD.
+      === CAUGHT ===
+      """
+    expect beliefs_in(played(story + ["Only my gâteau."], seed: 4)) == expected
+  })
+}
