@@ -1,4 +1,6 @@
 import ./interview { Interview }
+import ./players { Answer, Answers, sat_through, typed }
+import ./transcript { Glossary, things_heard }
 
 // Answers the first questions that jump with these replies, and all others with "No."
 fn outcome(truth: Afternoon, replies: [Str], from_level: Int) -> Verdict {
@@ -51,4 +53,51 @@ test "calling it a gateau fools nobody" (truth: Afternoon) {
   }
 
   expect mark(found, truth).verdict(has_fled: false) == :not_proven
+}
+
+fn repeating(truth: Afternoon, answer: Str) -> Verdict {
+  outcome(truth, List.filled(13, answer), 0)
+}
+
+test "a rehearsed story no longer hides every detail" (truth: Afternoon) {
+  expect repeating(truth, "Friday, a turnip, the shed, a tuba, Gerald.") is :caught | :got_away
+}
+
+// Only what's already on your mind can jump at its first reading, so that's what might beat him.
+type Pick = Int where 0 <= it < 100
+type Picks = List<Pick> where it.size <= 6
+
+test "the same answer to all thirteen questions is never the perfect crime" (
+  truth: Afternoon,
+  picks: Picks,
+  words: Answer,
+  anything: Text,
+) {
+  nervous = truth.guilty_mind().links.map(link => link.things[0])
+  picked = picks.map(pick => nervous[pick % nervous.size]).join(", ")
+  for answer in [picked, typed(words), "{picked}, {typed(words)}. {anything}"] {
+    expect repeating(truth, answer) != :perfect_crime
+  }
+}
+
+test "nor is any one thing that's on your mind, with a story" {
+  truth = Afternoon.from_seed(each(0..4))
+  for link in truth.guilty_mind().links {
+    expect repeating(truth, "{link.things[0]}, a turnip, the shed, a tuba, Gerald.")
+      != :perfect_crime
+  }
+}
+
+test "once the needle has read a part of the truth, it stays a suspect" (
+  truth: Afternoon,
+  answers: Answers,
+) {
+  whole = sat_through(truth, answers).transcript
+  for count in 1..=whole.size {
+    so_far = whole[..count]
+    suspects = theory.ranked_suspects(so_far, Glossary.new(so_far))
+    for thing in ["cake", truth.hideout.name, truth.cutlery.name, truth.witness.name] {
+      expect suspects.any(suspect => suspect.jump.thing == thing) == things_heard(so_far).has(thing)
+    }
+  }
 }
