@@ -10,17 +10,44 @@ pub type Doubts {
 }
 
 pub fn Doubts.new(so_far: [Exchange]) -> Doubts uses nothing {
+  claim every thing: Text { result.has(thing) == is_doubted(so_far, thing) }
+  claim every thing: Text { result.things().has(thing) == is_doubted(so_far, thing) }
+  claim every thing: Text {
+    result.dragged_in_twice().has(thing) == (times_dragged(so_far, thing) == 2)
+  }
+
   var drags = Map<Text, Int>(), invented = Set<Text>()
-  for exchange in so_far {
+  for at, exchange in so_far {
+    invariant every thing: Text {
+      (drags.get(thing) else 0) == times_dragged(so_far[..at], thing)
+    }
+
+    invariant every _, count in drags { count > 0 }
+    invariant every thing: Text { invented.has(thing) == is_invented(so_far[..at], thing) }
+    invariant every thing in invented { drags.has(thing) }
+
     if unsupported_topic(exchange) is some(thing) and drags.has(thing) { invented.add(thing) }
-    for thing in dragged_in(exchange) { drags.increment(thing) }
+    tally(edit drags, dragged_in(exchange))
   }
 
   Doubts { drags, invented }
 }
 
+fn tally(edit counts: Map<Text, Int>, things: Set<Text>) {
+  proved require every _, count in counts { 0 < count < Int.max_value() }
+  claim every _, count in counts { count > 0 }
+  claim every thing: Text {
+    (counts.get(thing) else 0)
+      == ((old counts).get(thing) else 0) + if things.has(thing) { 1 } else { 0 }
+  }
+
+  for thing in things { counts.increment(thing) }
+}
+
 // The things that the answer names and the question didn't stress.
 fn dragged_in(exchange: Exchange) -> Set<Text> {
+  claim every thing: Text { result.has(thing) == drags_in(exchange, thing) }
+
   named = exchange.said.map(reading => reading.thing)
   Set.of(named.filter(thing => not exchange.question.stressed.has(thing)))
 }
@@ -57,4 +84,34 @@ pub fn objection(so_far: [Exchange]) -> Text? uses nothing {
   } else {
     "{in_capitals(fresh)}. And nothing to say about it. Invented, I think."
   }
+}
+
+// The number is written out, so that a slip in the constant above breaks the proof.
+pub spec fn is_doubted(so_far: [Exchange], thing: Str) -> Bool {
+  times_dragged(so_far, thing) >= 3 or is_invented(so_far, thing)
+}
+
+spec fn times_dragged(so_far: [Exchange], thing: Str) -> Int {
+  so_far.count(exchange => drags_in(exchange, thing))
+}
+
+spec fn drags_in(exchange: Exchange, thing: Str) -> Bool {
+  (any reading in exchange.said { reading.thing == thing })
+    and every word in exchange.question.stressed { word != thing }
+}
+
+spec fn is_invented(so_far: [Exchange], thing: Str) -> Bool {
+  last = so_far.last() else return false
+  earlier = so_far[..so_far.size - 1]
+  is_asked = last.question.purpose is not :line_up and last.question.stressed[0] == thing
+  is_unsupported = last.answer is not none and every reading in last.said { reading.thing == thing }
+  is_invented(earlier, thing) or (is_asked and is_unsupported and times_dragged(earlier, thing) > 0)
+}
+
+// Nothing that's said later takes a doubt away.
+pub proof fn a_doubt_lasts(so_far: [Exchange], count: Size, thing: Str) {
+  require count <= so_far.size and is_doubted(so_far[..count], thing)
+  claim is_doubted(so_far, thing)
+
+  if count < so_far.size { a_doubt_lasts(so_far[..so_far.size - 1], count, thing) }
 }

@@ -1,6 +1,6 @@
 // How the examiner picks his next question. He has the transcript and his cards, and nothing else.
 import ./cards { Card, LineUp }
-import ./doubts { Doubts }
+import ./doubts { Doubts, is_doubted }
 import ./leads { Lead }
 import ./lexicon { Kind }
 import ./transcript { Exchange, Glossary, Question, in_capitals, jump_level, pin_level, was_asked }
@@ -17,6 +17,8 @@ pub fn next_question(so_far: [Exchange]) -> Question? uses nothing {
   claim never panics
   claim terminates
   claim (result is none) == (so_far.size >= 13)
+
+  claim if result is some(question) { (question.purpose is :line_up) == (so_far.size >= 10) }
 
   // Each of the first ten questions has one topic, which he hasn't asked about before.
   claim if so_far.size < 10 and result is some(question) {
@@ -51,6 +53,7 @@ fn line_up_question(so_far: [Exchange], line_up: LineUp) -> Question {
 fn guests(so_far: [Exchange], kind: Kind, usual: [Text]) -> List<Text> {
   // His theory goes by the same glossary, so it can use a jump at any of them.
   claim every thing in result { Glossary.new(so_far).sense(thing).kind == kind }
+  claim every thing in result { not is_doubted(so_far, thing) }
 
   glossary = Glossary.new(so_far)
   doubts = Doubts.new(so_far)

@@ -1,6 +1,6 @@
 // Which jump the examiner follows next.
 import ./cards { Card }
-import ./doubts { Doubts }
+import ./doubts { Doubts, is_doubted }
 import ./transcript { Exchange, Purpose, pin_level, was_asked }
 
 // He likes what you bring up yourself a little better than his own cards.
@@ -17,6 +17,12 @@ pub data Lead { thing: Text, purpose: Purpose, strength: Int }
 // Of equally strong leads, he takes the first.
 pub fn best_lead(so_far: [Exchange]) -> Lead? {
   claim if result is some(lead) { not was_asked(so_far, lead.thing) }
+  claim result?.purpose != :line_up
+
+  // He follows no lead of yours to a thing that he doubts.
+  claim if result is some(lead) and lead.purpose is :volunteered {
+    not is_doubted(so_far, lead.thing)
+  }
 
   // He has no hunches: without a jump, he has no lead.
   claim result is none or any exchange in so_far { has_jump(exchange) }
@@ -43,7 +49,7 @@ pub fn is_out_of_patience(so_far: [Exchange]) -> Bool {
 // `until_then` is the transcript up to the end of this exchange.
 fn leads_from(exchange: Exchange, until_then: [Exchange], is_wary: Bool) -> List<Lead> {
   claim result.is_empty() or has_jump(exchange)
-  claim every lead in result { 0 <= lead.strength <= 104 }
+  claim every lead in result { 0 <= lead.strength <= 104 and lead.purpose is not :line_up }
 
   jumps = exchange.readings().filter(reading => reading.is_jump())
   if jumps.is_empty() { return [] }

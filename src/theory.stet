@@ -1,6 +1,6 @@
 // What the examiner concludes. Like his questions, it comes from the transcript alone.
 import ./cards { Card }
-import ./doubts { Doubts }
+import ./doubts { Doubts, is_doubted }
 import ./lexicon { Kind }
 import ./transcript { Exchange, Glossary, Reading, pin_level }
 
@@ -12,7 +12,7 @@ const repeat_bonus = 4
 const discovery_bonus = 10
 
 // A jump, and how suspicious he finds it.
-pub data Suspect { jump: Reading, suspicion: Int }
+pub data Suspect { jump: Reading, suspicion: Int } where suspicion >= 0
 
 // Each part is the reading that he rests it on, or none if nothing of the right kind jumped.
 pub data Theory {
@@ -71,8 +71,15 @@ fn trusted_jumps(transcript: [Exchange]) -> List<Reading> {
   claim result == jumps_in(transcript)
 
   doubts = Doubts.new(transcript)
+  readings = transcript.flat_map(exchange => exchange.readings())
   var jumps = List<Reading>(), already_read = Set<Text>()
-  for reading in transcript.flat_map(exchange => exchange.readings()) {
+  for at, reading in readings {
+    invariant jumps == counted(readings[..at], transcript)
+    invariant every thing: Text {
+      already_read.has(thing)
+        == (is_doubted(transcript, thing) and any other in readings[..at] { other.thing == thing })
+    }
+
     if already_read.has(reading.thing) { continue }
     if doubts.has(reading.thing) { already_read.add(reading.thing) }
     if reading.is_jump() { jumps.push(reading) }
@@ -109,11 +116,17 @@ pub fn ranked_suspects(transcript: [Exchange], glossary: Glossary) -> List<Suspe
     counts.get(jump.thing) == jumps.count(other => other.thing == jump.thing)
   }
 
-  suspects = jumps.map(jump => {
+  var suspects = List<Suspect>()
+  for at, jump in jumps {
+    invariant suspects.map(suspect => suspect.jump) == jumps[..at]
+    invariant every suspect in suspects {
+      suspect.suspicion == suspicion(suspect.jump, jumps, glossary)
+    }
+
     is_discovery = glossary.sense(jump.thing).kind is :object and Card.from_name(jump.thing) is none
     bonus = repeat_bonus * (counts[jump.thing] - 1) + if is_discovery { discovery_bonus } else { 0 }
-    Suspect { jump, suspicion: jump.level + bonus }
-  })
+    suspects.push(Suspect { jump, suspicion: jump.level + bonus })
+  }
 
   suspects.sorted_by(suspect => (suspect.jump.level != pin_level, -suspect.suspicion))
 }
@@ -125,7 +138,7 @@ spec fn is_founded(part: Reading?, transcript: [Exchange]) -> Bool {
 }
 
 spec fn jumps_in(transcript: [Exchange]) -> [Reading] {
-  counted(readings_in(transcript), Doubts.new(transcript))
+  counted(readings_in(transcript), transcript)
 }
 
 spec fn readings_in(transcript: [Exchange]) -> [Reading] {
@@ -133,11 +146,14 @@ spec fn readings_in(transcript: [Exchange]) -> [Reading] {
 }
 
 // Every jump counts, unless he doubts the thing and it had been read before.
-spec fn counted(readings: [Reading], doubts: Doubts) -> [Reading] {
+spec fn counted(readings: [Reading], transcript: [Exchange]) -> [Reading] {
+  claim every jump in result { jump.level >= 30 and readings.has(jump) }
+
   last = readings.last() else return []
   earlier = readings[..readings.size - 1]
-  is_discounted = doubts.has(last.thing) and any other in earlier { other.thing == last.thing }
-  counted(earlier, doubts) + if last.level >= 30 and not is_discounted { [last] } else { [] }
+  is_discounted = is_doubted(transcript, last.thing)
+    and any other in earlier { other.thing == last.thing }
+  counted(earlier, transcript) + if last.level >= 30 and not is_discounted { [last] } else { [] }
 }
 
 // The numbers are written out, so that a slip in a constant above breaks the proof.
@@ -174,7 +190,17 @@ spec fn fits(jump: Reading, kinds: [Kind], taken: Text?, glossary: Glossary) -> 
 pub proof fn any_jump_gives_a_theory(transcript: [Exchange], exchange: Exchange, jump: Reading) {
   require transcript.has(exchange) and jump.level >= 30
   require exchange.asked.has(jump) or exchange.said.has(jump)
-  require not Doubts.new(transcript).has(jump.thing)
+  require not is_doubted(transcript, jump.thing)
   claim jumps_in(transcript).has(jump)
   claim not form_theory(transcript).evidence().is_empty()
+
+  undoubted_jumps_count(readings_in(transcript), transcript, jump)
+}
+
+proof fn undoubted_jumps_count(readings: [Reading], transcript: [Exchange], jump: Reading) {
+  require readings.has(jump) and jump.level >= 30 and not is_doubted(transcript, jump.thing)
+  claim counted(readings, transcript).has(jump)
+
+  earlier = readings[..readings.size - 1]
+  if earlier.has(jump) { undoubted_jumps_count(earlier, transcript, jump) }
 }
