@@ -1,6 +1,7 @@
 // The interview, where the needle is the only wire between your mind and the examiner.
 import ./examiner
 import ./mind { Gap, Link, Mind, Trace, is_chain, predate }
+import ./theory { is_suspect, was_read }
 import ./transcript { Exchange, Question, Reading, things_heard }
 import ./words
 
@@ -31,11 +32,22 @@ pub type Interview {
     @minds[at + 1].secret == @minds[at].secret
       and @minds[at + 1].links == @minds[at].links + [link_from(exchange, at)]
   }
+  // That link ties only things that the needle has read.
+  claim every at, exchange in @transcript { ties_only(exchange, @minds[at], @minds[at + 1]) }
   // So no reading is ever put down to an answer that you hadn't given yet.
   claim every at, then in @minds { predate(then.links, at) }
 
 spec fn are_true(readings: [Reading], then: Mind) -> Bool {
   every reading in readings { reading.level == then.level(reading.thing) }
+}
+
+spec fn ties_only(exchange: Exchange, before: Mind, after: Mind) -> Bool {
+  before.links.is_prefix_of(after.links) and every at in before.links.size..after.links.size {
+    every thing in after.links[at].things {
+      (any reading in exchange.asked { reading.thing == thing })
+        or any reading in exchange.said { reading.thing == thing }
+    }
+  }
 }
 
 pub fn Interview.new(take guilty: Mind) -> Interview {
@@ -174,4 +186,63 @@ spec fn looks_alike(a: Exchange, b: Exchange) -> Bool {
   a.answer == b.answer
     and a.asked.map(reading => reading.level) == b.asked.map(reading => reading.level)
     and a.said.map(reading => reading.level) == b.said.map(reading => reading.level)
+}
+
+// Whatever made you jump when you walked in stays a suspect, once the needle has read it.
+pub proof fn old_guilt_stays_suspect(session: Interview, thing: Str) {
+  require session.minds[0].level(thing) >= 30 and was_read(session.transcript, thing)
+  claim is_suspect(session.transcript, thing)
+
+  prove every at in 0..session.minds.size { session.minds[at].level(thing) >= 30 } by {
+    old_guilt_lasts(session, at, thing)
+  }
+
+  theory.steady_jumps_are_suspect(session.transcript, thing)
+}
+
+proof fn old_guilt_lasts(session: Interview, at: Size, thing: Str) {
+  require at < session.minds.size
+  claim session.minds[at].level(thing) >= session.minds[0].level(thing)
+
+  if at > 0 {
+    old_guilt_lasts(session, at - 1, thing)
+    mind.nothing_is_calmed(session.minds[at - 1], session.minds[at], thing)
+  }
+}
+
+// His doubts never leave him without a theory, since the first jump is at something that made you
+// jump when you walked in.
+pub proof fn any_jump_gives_a_theory(session: Interview, at: Size, jump: Reading) {
+  require at < session.transcript.size and jump.level >= 30
+  require session.transcript[at].asked.has(jump) or session.transcript[at].said.has(jump)
+  claim not theory.form_theory(session.transcript).evidence().is_empty()
+
+  follow_back(session, at, jump.thing)
+}
+
+// Follows a jump back through your answers, to a thing that made you jump when you walked in.
+proof fn follow_back(session: Interview, at: Size, thing: Str) {
+  require at < session.minds.size
+  require session.minds[at].level(thing) >= 30 and was_read(session.transcript, thing)
+  claim not theory.form_theory(session.transcript).evidence().is_empty()
+  decreases at
+
+  if at == 0 {
+    old_guilt_stays_suspect(session, thing)
+    theory.any_suspect_gives_a_theory(session.transcript, thing)
+    return
+  }
+
+  exchange = session.transcript[at - 1]
+  if (exchange.asked[..] + exchange.said[..]).first_where(reading => reading.level >= 30)
+      is some(source) {
+    follow_back(session, at - 1, source.thing)
+  } else {
+    before = session.minds[at - 1]
+    prove are_true(exchange.asked, before) and are_true(exchange.said, before)
+    prove every reading in exchange.asked { before.level(reading.thing) < 30 }
+    prove every reading in exchange.said { before.level(reading.thing) < 30 }
+    mind.calm_links_warm_nothing(before, session.minds[at], thing, 30)
+    follow_back(session, at - 1, thing)
+  }
 }

@@ -48,9 +48,13 @@ pub fn Afternoon.account(self) -> Text {
 // The mind that you walk in with.
 pub fn Afternoon.guilty_mind(self) -> Mind {
   claim result.secret == "cake" and predate(result.links, 0)
+  claim result.level(@hideout.name) >= 30 and result.level(@cutlery.name) >= 30
+  claim result.level(@witness.name) >= 30
 
   var guilty = Mind.new(secret)
-  for link in @details() + blunder_links(@blunder) + lasting_links() {
+  links = @details() + blunder_links(@blunder) + lasting_links()
+  for at, link in links {
+    invariant guilty.links == links[..at]
     invariant guilty.secret == secret and predate(guilty.links, 0)
 
     guilty.associate(link)

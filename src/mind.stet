@@ -219,3 +219,40 @@ proof fn steps_are_real(links: [Link], secret: Str, thing: Str, level: Int, step
     steps_are_real(links, secret, step.toward, nearer, steps[..steps.size - 1])
   }
 }
+
+// Links among things that all read below some level bring nothing up to that level.
+pub proof fn calm_links_warm_nothing(earlier: Mind, later: Mind, thing: Str, level: Int) {
+  require adds_calm_links(earlier, later, level) and later.level(thing) >= level
+  claim earlier.level(thing) >= level
+
+  if later.traces.get(thing) is some(trace) {
+    chain_avoids_calm_links(earlier, later, thing, trace.level, trace.steps)
+    no_chain_is_stronger(earlier, thing, trace.level, trace.steps)
+  }
+}
+
+proof fn chain_avoids_calm_links(
+  earlier: Mind,
+  later: Mind,
+  thing: Str,
+  level: Int,
+  steps: [Step],
+) {
+  require adds_calm_links(earlier, later, level)
+  require is_chain(later.links, later.secret, thing, level, steps)
+  claim is_chain(earlier.links, earlier.secret, thing, level, steps)
+
+  if steps.last() is some(step) {
+    nearer = level + later.links[step.link].gap
+    chain_avoids_calm_links(earlier, later, step.toward, nearer, steps[..steps.size - 1])
+    no_chain_is_stronger(earlier, step.toward, nearer, steps[..steps.size - 1])
+  }
+}
+
+pub spec fn adds_calm_links(earlier: Mind, later: Mind, level: Int) -> Bool {
+  earlier.secret == later.secret
+    and earlier.links.is_prefix_of(later.links)
+    and every at in earlier.links.size..later.links.size {
+      every thing in later.links[at].things { earlier.level(thing) < level }
+    }
+}

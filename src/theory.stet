@@ -187,7 +187,11 @@ spec fn fits(jump: Reading, kinds: [Kind], taken: Text?, glossary: Glossary) -> 
 }
 
 // He overlooks no jump at a thing that he doesn't doubt, whichever of you said the word.
-pub proof fn any_jump_gives_a_theory(transcript: [Exchange], exchange: Exchange, jump: Reading) {
+pub proof fn any_undoubted_jump_gives_a_theory(
+  transcript: [Exchange],
+  exchange: Exchange,
+  jump: Reading,
+) {
   require transcript.has(exchange) and jump.level >= 30
   require exchange.asked.has(jump) or exchange.said.has(jump)
   require not is_doubted(transcript, jump.thing)
@@ -203,4 +207,45 @@ proof fn undoubted_jumps_count(readings: [Reading], transcript: [Exchange], jump
 
   earlier = readings[..readings.size - 1]
   if earlier.has(jump) { undoubted_jumps_count(earlier, transcript, jump) }
+}
+
+// Some jump at the thing counts toward his theory, though others may outweigh it.
+pub spec fn is_suspect(transcript: [Exchange], thing: Str) -> Bool {
+  any jump in jumps_in(transcript) { jump.thing == thing }
+}
+
+pub spec fn was_read(transcript: [Exchange], thing: Str) -> Bool {
+  any exchange in transcript {
+    any reading in exchange.asked + exchange.said { reading.thing == thing }
+  }
+}
+
+// No doubt clears a thing that has jumped every time that it was read.
+pub proof fn steady_jumps_are_suspect(transcript: [Exchange], thing: Str) {
+  require was_read(transcript, thing)
+  require every exchange in transcript {
+    every reading in exchange.asked + exchange.said {
+      reading.thing != thing or reading.level >= 30
+    }
+  }
+
+  claim is_suspect(transcript, thing)
+
+  first_jumps_count(readings_in(transcript), transcript, thing)
+}
+
+proof fn first_jumps_count(readings: [Reading], transcript: [Exchange], thing: Str) {
+  require any reading in readings { reading.thing == thing }
+  require every reading in readings { reading.thing != thing or reading.level >= 30 }
+  claim any jump in counted(readings, transcript) { jump.thing == thing }
+
+  earlier = readings[..readings.size - 1]
+  if any reading in earlier { reading.thing == thing } {
+    first_jumps_count(earlier, transcript, thing)
+  }
+}
+
+pub proof fn any_suspect_gives_a_theory(transcript: [Exchange], thing: Str) {
+  require is_suspect(transcript, thing)
+  claim not form_theory(transcript).evidence().is_empty()
 }

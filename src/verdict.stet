@@ -1,4 +1,5 @@
 // How the theory compares with what really happened.
+import ./interview { Interview }
 import ./memories { Afternoon }
 import ./theory { Theory }
 import ./transcript { Reading }
@@ -90,4 +91,17 @@ pub proof fn no_ending_denies_the_cake(found: Theory, truth: Afternoon, has_fled
 
   spec ending = mark(found, truth).verdict(has_fled).epilogue(found)
   claim not ending.starts_with("The cake is never") and not ending.starts_with("Not a word")
+}
+
+// His doubts can't hide the truth, whatever you say.
+pub proof fn the_truth_stays_suspect(truth: Afternoon, session: Interview, thing: Str) {
+  require identical(session.minds[0], truth.guilty_mind())
+  require thing == "cake"
+    or thing == truth.hideout.name
+    or thing == truth.cutlery.name
+    or thing == truth.witness.name
+  require theory.was_read(session.transcript, thing)
+  claim theory.is_suspect(session.transcript, thing)
+
+  interview.old_guilt_stays_suspect(session, thing)
 }

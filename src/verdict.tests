@@ -1,4 +1,3 @@
-import ./interview { Interview }
 import ./players { Answer, Answers, sat_through, typed }
 import ./transcript { Glossary, things_heard }
 
