@@ -83,6 +83,9 @@ pub fn Interview.answer(edit self, answer: Str?) {
   // He hears just what was typed.
   claim @transcript[old @transcript.size].answer == answer
 
+  // Leaving gives him just what his notebook was counting.
+  claim if answer is none { @transcript == (old self).transcript_if_left() }
+
   // The mind gains the link that this answer makes, and no other.
   claim @mind_now().secret == (old self).mind_now().secret
   claim @mind_now().links

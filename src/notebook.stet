@@ -17,6 +17,12 @@ pub data Page {
 }
 
 pub fn page(so_far: [Exchange]) -> Page uses nothing {
+  // Its leading suspects are exactly his theory.
+  spec found = theory.form_theory(so_far)
+  claim result.crime.get(0)?.jump == found.deed and result.crime.get(1)?.jump == found.motive
+  claim result.place.get(0)?.jump == found.place and result.tool.get(0)?.jump == found.tool
+  claim result.accomplice.get(0)?.jump == found.accomplice
+
   glossary = Glossary.new(so_far)
   ranked = theory.ranked_suspects(so_far, glossary)
   doubts = Doubts.new(so_far)
@@ -32,8 +38,18 @@ pub fn page(so_far: [Exchange]) -> Page uses nothing {
 
 // The first few different things of these kinds, each at its highest suspicion.
 fn leading(ranked: [Suspect], kinds: [Kind], glossary: Glossary) -> List<Suspect> {
+  spec first = ranked.first_where(each => kinds.has(glossary.sense(each.jump.thing).kind))
+  spec second = ranked.first_where(each => {
+    kinds.has(glossary.sense(each.jump.thing).kind) and each.jump.thing != first?.jump.thing
+  })
+
+  claim result.get(0) == first and result.get(1) == second
+
   var row = List<Suspect>()
   while row.size < suspects_in_a_row {
+    invariant row.size < 1 or row[0] == first
+    invariant row.size < 2 or row[1] == second
+
     next = ranked.first_where(suspect => {
       thing = suspect.jump.thing
       kinds.has(glossary.sense(thing).kind) and row.all(listed => listed.jump.thing != thing)
