@@ -26,19 +26,16 @@ None.
 - Spreading nervousness doesn't calm its source. An answer makes more things nervous, and the guilty ones stay as they were.
 - He doesn't know what is missing. The cake is one harmless topic among the others on his list.
 - An answer's link has a gap of 8 for up to five things, counting the question's word. Each further thing adds 4, up to 40. If he stressed several words, the answer links to the one that read highest, or the first of equals.
-- You drag a thing in when your answer names it and that question didn't stress it. An answer counts once.
-- He doubts a thing for good once you drag it in a third time, or once one of his first ten questions stresses a thing that you dragged in earlier and your answer names no other. A blank line is such an answer, and leaving isn't.
 - He names the newly doubted things on a PELL line, after all else that the answer prints. A thing that he doubts already isn't named again, even for the other reason.
 - For ten questions he takes his strongest lead: a card that's related to a jump, a word of yours that jumped, or the last noun (failing that, the last word) of an answer given during a jump. Leads fade by 3 a question, yours start 4 higher, and of equals he takes the earliest. With no lead, he goes down his list. He asks about no topic twice in these ten.
-- He drops any lead that you gave him to a doubted thing, before or after the doubt, and takes no other word of that answer in its place. That goes for a word on his cards too, though another card or his list can still bring him to it. His cards, the leads to them, the usual suspects and his remarks go by the real readings.
+- He drops your lead to a doubted thing whether you gave it before or after the doubt. That goes for a word on his cards too, though another card or his list can still bring him to it.
 - After two of your topics in a row he goes back to his cards, unless a word of yours hit the pin.
 - A thing is a person, a place, an implement or an object by the word lists, or else by how you first spoke of it clearly. It keeps that kind, whatever you say later. His line-ups and his theory both go by that.
-- The last three questions are line-ups of places, implements and individuals. He adds up to two of yours to each, from the exchanges that read highest, and passes over a doubted thing for the next that fits.
+- The last three questions are line-ups of places, implements and individuals. He adds up to two of yours to each, from the exchanges that read highest.
 - His theory takes the most suspicious jump of each kind. Suspicion is the reading, plus 4 for each other jump at that thing, plus 10 for an object that isn't on his cards. Hitting the pin outweighs everything, and of equals he takes the earliest.
-- His theory uses only the first reading that a doubted thing ever had, whoever said it. If that was no jump, it's no suspect. It gets no 4 for other jumps, but keeps any 10.
-- His report ends with a P.S. that names the doubted things with no part in his theory, if there are any.
-- `/notes`, in any case of letters, shows his notebook. It counts the readings at the question that's waiting, and that question still waits. After the chart it shows the final page.
-- The notebook's Crime, Place, Implement and Accomplice rows each give up to three different suspects, ranked as his theory ranks them, each with its highest suspicion or "(pin)". So a true detail can be a suspect and not be shown. Twice has all that you've dragged in exactly twice, doubted or not, and Doubted has all that he doubts.
+- A doubted thing gets no 4 for its other jumps, but keeps any 10.
+- `/notes` works in any case of letters. After the chart, the offer follows it again.
+- A row of the notebook shows only its best three, so a true detail can be a suspect and not be shown.
 - An empty row of the notebook has "-". Rows are indented six spaces, and wrap at 78 columns, under their first thing.
 - In his doubts, the P.S., Twice and Doubted, things are in capitals, without "the" or quotes, in the order that you first dragged them in.
 - Accusing you of eating the gateau or the sponge counts as naming the cake. If one of them is only his motive, the verdict and the score don't count it, but GOT AWAY WITH IT and THE PERFECT CRIME say that he had the cake under his nose. A word that's only in his quotation of your answer, or in his P.S., counts for neither.

@@ -6,7 +6,7 @@ You ate the office's prize cake. Mr Pell has a lie detector and thirteen harmles
     tmp/main            # a new Friday afternoon
     tmp/main --seed 3   # the same one each time
 
-Type one answer to a line, in ordinary English. `/mind` shows what makes you nervous, `/help` gives advice, and `/quit` flees. With `--seed 3`, after a first answer of "Yes.":
+Type one answer to a line, in ordinary English. `/mind` shows what makes you nervous, `/notes` shows what he suspects, `/help` gives advice, and `/quit` flees. With `--seed 3`, after a first answer of "Yes.":
 
     --- Question 2 of 13 ---
     PELL: I see. Do you take MARMALADE in the mornings?
@@ -21,6 +21,31 @@ Type one answer to a line, in ordinary English. `/mind` shows what makes you ner
           (Your answer to question 2 tied LLAMA to MARMALADE.)
 
 You're caught if he accuses you of eating the cake, and gets right where you ate it, what with, or who saw. If he gets none of the four, it's the perfect crime.
+
+## His doubts
+You *drag a thing in* when your answer names it and that question didn't stress it. An answer counts once. There are two ways to make him doubt a thing, and he tells you when you have:
+- You drag it in a third time. "TURNIP, SHED. That makes three times. Rehearsed, I think."
+- One of his first ten questions stresses a thing that you dragged in earlier, and your answer names no other thing. "LLAMA. And nothing to say about it. Invented, I think." A blank line is such an answer, but leaving isn't.
+
+A doubt lasts for good:
+- His theory uses only the first reading that the thing ever had, whoever said it. If that was no jump, it's no suspect. So he forgets a decoy, but doubt can't clear you of the truth.
+- He drops any lead that you gave him to it, and takes no other word of that answer in its place.
+- He passes over it when he adds your things to a line-up, for the next that fits.
+
+His cards, the leads to them, the usual suspects and his remarks still go by the real readings. His report ends with a P.S. that names any doubted things with no part in his theory.
+
+## His notebook
+`/notes` shows it as often as you like. It counts the readings at the question that's waiting, and that question still waits. After the chart, it shows the final page.
+
+    (You read his notebook, upside down.)
+    Crime:      CAKE (pin), ICING 88
+    Place:      ROOF 104
+    Implement:  TROWEL 60
+    Accomplice: PIGEON 52
+    Twice:      ROOF, CAKE
+    Doubted:    TROWEL, PIGEON
+
+The first four rows each give up to three suspects, ranked as his theory ranks them. The leaders are what he'd write if you left now, with the deed and then the motive under Crime. The number is the thing's highest suspicion, and "(pin)" outweighs any number. Twice has all that you've dragged in exactly twice, doubted or not, and Doubted has all that he doubts.
 
 ## How your words are read
 English is read by word lists, with no dictionary, and a thing keeps the kind that it was first clearly given. So:
@@ -49,7 +74,13 @@ The numbers are those of the rules in NOTES.md.
 3. **The past stays put.** An answer never changes an earlier reading, or the record of your mind that explains it.
 4. **The needle plays fair.** It's read at each stressed word and each thing that was found in your answer, before that answer's link is made. No chain is stronger than the reading, only the secret reads 100, and a new link calms nothing.
 5. **An answer adds one link, and changes no other.** It ties together the things that were found in the answer and the stressed word that read highest, with the gap that NOTES.md gives. Those things end up within that gap of each other.
-6. **He accuses you only of what jumped.** Each part of his theory is a reading of 30 or more in the transcript, and the most suspicious of its kind. A part is missing only if nothing is left that fits it, and any jump gives him a theory.
+6. **He accuses you only of what jumped.** Each part of his theory is a reading of 30 or more in the transcript, and the most suspicious of its kind, counting only a doubted thing's first reading. A part is missing only if nothing is left that fits it, and any jump in an interview gives him a theory, whatever he doubts.
+
+And of his doubts and his notebook:
+- He doubts just the things that meet one of the two rules above, going by the things that were found in your answers, and no later answer takes a doubt away. The lists for Twice and Doubted have just the things that they should.
+- He follows no lead of yours to a doubted thing, and picks none as one of yours for a line-up.
+- Once the needle has read the cake, or the real place, implement or witness, a jump at it counts toward his theory (rule 10). Other suspects may still outweigh it.
+- The leading suspects on a page are exactly the theory from the same transcript, and leaving gives him the very transcript that's worked out for the waiting question (rule 11). That `/notes` prints that page, and changes nothing, is only tested.
 
 Also:
 - You're offered explanations unless the input has already ended. After that, the game takes requests until you leave, or the input can't be read (rule 9). That only `/quit` and the end of the input count as leaving is only tested.
@@ -66,7 +97,9 @@ The proofs end at the lines that are read and printed, and assume the standard l
 - That a word from the list changes nothing but the echo and quotations (rule 7). Generated games are played both ways, and compared.
 - That the words of an ending never deny his finding (rule 8), for each mix of deed, motive and right or wrong details.
 - Which lead he follows, which is compared with a plain model on generated interviews. Also which of your things he prefers for his line-ups, and which of two equally suspicious jumps he takes.
+- That the same answer to all thirteen questions is never the perfect crime (rule 12), on generated answers.
+- The rest of the notebook, the order of doubted things, and which of them he names after an answer and in the P.S. These are compared with a plain model on generated interviews.
 - Friday's memories, and that each ending can be reached.
 - That `main` asks all thirteen questions, and that the ending reports on that interview and judges that same theory by the same afternoon. Also reading a line, the commands, fleeing and the exit codes.
 - All that's printed. On generated interviews, the printed chains are read back and checked, the words in capitals are the ones that the needle reads, and the report accuses you of nothing that didn't jump.
-- That the built game finishes on invalid bytes, on answers of 20,000 words and on a word of 200,000 letters. Memory was only measured by hand, at about 330 MB for thirteen answers of 20,000 words.
+- That the built game finishes on invalid bytes, on answers of 20,000 words, on 20,000 doubted things and on a word of 200,000 letters. Memory was only measured by hand, at about 330 MB for thirteen answers of 20,000 words.
