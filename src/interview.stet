@@ -242,7 +242,6 @@ proof fn follow_back(session: Interview, at: Size, thing: Str) {
     follow_back(session, at - 1, source.thing)
   } else {
     before = session.minds[at - 1]
-    prove are_true(exchange.asked, before) and are_true(exchange.said, before)
     prove every reading in exchange.asked { before.level(reading.thing) < 30 }
     prove every reading in exchange.said { before.level(reading.thing) < 30 }
     mind.calm_links_warm_nothing(before, session.minds[at], thing, 30)

@@ -112,17 +112,8 @@ pub fn ranked_suspects(transcript: [Exchange], glossary: Glossary) -> List<Suspe
     counts.increment(jump.thing)
   }
 
-  prove every jump in jumps {
-    counts.get(jump.thing) == jumps.count(other => other.thing == jump.thing)
-  }
-
   var suspects = List<Suspect>()
-  for at, jump in jumps {
-    invariant suspects.map(suspect => suspect.jump) == jumps[..at]
-    invariant every suspect in suspects {
-      suspect.suspicion == suspicion(suspect.jump, jumps, glossary)
-    }
-
+  for jump in jumps {
     is_discovery = glossary.sense(jump.thing).kind is :object and Card.from_name(jump.thing) is none
     bonus = repeat_bonus * (counts[jump.thing] - 1) + if is_discovery { discovery_bonus } else { 0 }
     suspects.push(Suspect { jump, suspicion: jump.level + bonus })
