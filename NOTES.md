@@ -1,12 +1,12 @@
 # Notes
 
 ## Open questions about the spec
-None.
+- What should he write if his doubts leave him no suspect, though the needle jumped? Only a thought can bring that about, and only if you flee: think of the cake at the weather, and every jump may be at a thing that lay still at first. For now his doubts stand, and so does rule 6: he finds "that the subject did something, acting alone", and adds his P.S. He could instead accuse you of a thing that he doubts.
 
 ## Rules that must always hold
 1. The examiner can't read my mind. His questions and his theory come from the questions, my answers and the needle's readings, and from nothing else.
 2. Every jump can be explained afterward, as a chain of associations that I really had at the time, from the word back to the cake.
-3. Nothing that I say changes an earlier reading, or its explanation.
+3. Nothing that I say or think changes an earlier reading, or its explanation.
 4. The needle plays fair. It shows the strongest chain from a word to the cake, and lies still if there's none.
 5. My answer links the things that I mention, so that nervousness spreads among them. It links nothing else.
 6. Whatever I type, the interview ends in a theory, and he only accuses me of things that made the needle jump.
@@ -16,16 +16,23 @@ None.
 10. His doubts can't hide the truth. Once the needle has read the cake, or the real place, implement or witness, it stays a suspect, whatever I say.
 11. The notebook's leading suspects are exactly the theory that he'd write if I left then, and reading it changes nothing.
 12. The same answer to all thirteen questions is never the perfect crime.
+13. He never hears a thought. Only the needle can give it away.
+14. An interview has one thought at most, and a thought links two things at most.
 
 ## Other rules
 - The cake reads 100, and each link takes its gap off that. A reading of 30 or more is a jump.
-- The needle is read at the words that the examiner stresses, in capitals, and at each thing in your answer. An answer is read before its own link is made.
+- The needle is read at the words that the examiner stresses, in capitals, and at each thing in your answer. An answer is read before its own link is made, but after a thought's.
 - English is read by word lists, with no dictionary. README.md gives the limits of that.
 - A thing is one word. Case, possessives and simple plurals are ignored, and so are numbers, emoji, titles such as Mr, small talk, and most words that end in -ly or -ed, unless they came up earlier as names. An adjective is a thing only once it has followed a title, as in "Mr Brown". "Not the cake" still mentions the cake, and so does "cake'n'custard".
 - An answer links to the question's word too, so "My aunt loves it" ties the aunt to whatever he asked about.
 - Spreading nervousness doesn't calm its source. An answer makes more things nervous, and the guilty ones stay as they were.
 - He doesn't know what is missing. The cake is one harmless topic among the others on his list.
 - An answer's link has a gap of 8 for up to five things, counting the question's word. Each further thing adds 4, up to 40. If he stressed several words, the answer links to the one that read highest, or the first of equals.
+- `/think` is followed by a space, a tab or nothing, so `/thinking` is an unknown command. Having had your thought is the first reason to refuse it.
+- A thought's link is an answer's, so it can warm his word too. His word keeps the reading that it had when he asked, in the chart, the notebook and the explanations, but reads higher if your answer then names it.
+- "Your nerves spread" after an answer names only what that answer warmed, and not what your thought already had.
+- Thinking of the word that the link would go to ties it to nothing, and uses up the thought.
+- A thought teaches him no word, name or kind. If you think of wombats and then say "a wombat", it's the same thing, and is WOMBAT from then on, in your mind too.
 - He names the newly doubted things on a PELL line, after all else that the answer prints. A thing that he doubts already isn't named again, even for the other reason.
 - For ten questions he takes his strongest lead: a card that's related to a jump, a word of yours that jumped, or the last noun (failing that, the last word) of an answer given during a jump. Leads fade by 3 a question, yours start 4 higher, and of equals he takes the earliest. With no lead, he goes down his list. He asks about no topic twice in these ten.
 - He drops your lead to a doubted thing whether you gave it before or after the doubt. That goes for a word on his cards too, though another card or his list can still bring him to it.
@@ -42,7 +49,7 @@ None.
 - A blank line is a silent answer. A line that starts with `/` is never an answer, and during the questions an unknown command shows the help.
 - `/quit`, or the end of the input, is fleeing. He still writes up what he has seen, including the reading at the question that you left. If the input ended during the questions, there's no offer to explain, and the chart is followed by the seed.
 - A last line with no newline is a line like any other, and the input ends at the prompt after it. So if that line was the last answer or `/quit`, the offer is still shown.
-- After the chart, a question's number or `all` is explained, and another number gets "There was no question". Any other line but `/notes` or `/quit` just brings the offer again, even a blank one, another command, or a number too large for 64 bits.
+- After the chart, a question's number or `all` is explained, and another number gets "There was no question". Any other line but `/notes` or `/quit` just brings the offer again, even a blank one, `/think` or another command, or a number too large for 64 bits.
 - The seed picks the place, the implement, the witness and the trail from marmalade to the cake. Nothing else is random.
 - When the input isn't a terminal, each line is echoed, so the output reads as a transcript.
 - An explanation quotes only the first 200 bytes of an answer or a word.
