@@ -1,7 +1,7 @@
 // Afterward, why the needle moved: each reading as a chain of associations back to the cake.
 import printf
 import unicode
-import ./interview { Interview }
+import ./interview { Interview, Speaker }
 import ./mind { secret_level }
 import ./screen { gauge, paragraph }
 import ./transcript { Reading }
@@ -44,7 +44,7 @@ fn explain_exchange(session: Interview, at: Size) -> List<Text> {
     return lines + ["Nothing in it led to the cake, at the time."]
   }
 
-  for (speaker, readings) in [("He", exchange.asked), ("You", exchange.said)] {
+  for (speaker, readings) in [(Speaker.examiner, exchange.asked), (Speaker.you, exchange.said)] {
     for reading in readings.filter(each => each.level > 0) {
       lines += explain_reading(session, at, speaker, reading)
     }
@@ -53,11 +53,12 @@ fn explain_exchange(session: Interview, at: Size) -> List<Text> {
   lines
 }
 
-fn explain_reading(session: Interview, at: Size, speaker: Str, reading: Reading) -> List<Text> {
-  heading = "{speaker} said {in_capitals(reading.thing)}, and the needle read {reading.level}."
+fn explain_reading(session: Interview, at: Size, speaker: Speaker, reading: Reading) -> List<Text> {
+  who = if speaker is :you { "You" } else { "He" }
+  heading = "{who} said {in_capitals(reading.thing)}, and the needle read {reading.level}."
   var lines: List<Text> = [heading], thing = reading.thing, level = reading.level
-  for step in reverse session.explain(at, reading).steps {
-    link = session.minds[at].links[step.link]
+  for step in reverse session.explain(at, speaker, reading).steps {
+    link = session.mind_when(at, speaker).links[step.link]
     why = match link.origin {
       :memory(thought) => thought
       :answer(when) => {

@@ -89,9 +89,11 @@ test "each printed chain runs from its word to the cake, by reasons that you had
 ) {
   session = sat_through(truth, answers)
   for at, exchange in session.transcript {
-    for reading in exchange.readings().filter(each => each.level > 0) {
+    spoken = exchange.asked.map(reading => (Speaker.examiner, reading))
+      + exchange.said.map(reading => (Speaker.you, reading))
+    for (speaker, reading) in spoken.filter(pair => pair.1.level > 0) {
       var thing = reading.thing, level = reading.level
-      text = explain_reading(session, at, "He", reading).join("\n").replace("\n      ", " ")
+      text = explain_reading(session, at, speaker, reading).join("\n").replace("\n      ", " ")
       for step in text.lines().filter(line => line.contains(" -> ")) {
         parts = step.words().list()
         expect parts[..3].join(" ") == "{thing.upper_ascii()} {level} ->"

@@ -5,11 +5,16 @@ import ./theory { is_suspect, was_read }
 import ./transcript { Exchange, Question, Reading, things_heard }
 import ./words
 
+pub type Speaker = examiner | you
+
 pub type Interview {
   pub readonly transcript: List<Exchange>,
-  pub readonly minds: List<Mind>,  // Your mind at each question, and then as it is now.
+  // Your mind as he asks each question, and then as the latest answer left it.
+  pub readonly minds: List<Frozen<Mind>>,
+  // Your mind as you give each answer, and then as it is now.
+  pub readonly answering: List<Frozen<Mind>>,
 }
-  claim @minds.size == @transcript.size + 1
+  claim @minds.size == @transcript.size + 1 and @answering.size == @minds.size
   claim examiner.has_single_topics(@transcript)
   // The examiner chose each question from the transcript before it.
   claim every at, exchange in @transcript {
@@ -24,16 +29,20 @@ pub type Interview {
     exchange.asked.map(reading => reading.thing) == exchange.question.stressed
       and exchange.said.map(reading => reading.thing) == exchange.mentions.map(each => each.thing)
   }
-  // Each reading is of your mind as it was before that answer.
+  // Each reading is of your mind as it was when the word was spoken.
   claim every at, exchange in @transcript { are_true(exchange.asked, @minds[at]) }
-  claim every at, exchange in @transcript { are_true(exchange.said, @minds[at]) }
-  // From one question to the next, your mind gains the link that your answer made, and no other.
+  claim every at, exchange in @transcript { are_true(exchange.said, @answering[at]) }
+  // Nothing changes while a question waits.
+  claim every at, then in @answering {
+    then.secret == @minds[at].secret and then.links == @minds[at].links
+  }
+  // From an answer to the next question, your mind gains the link that it made, and no other.
   claim every at, exchange in @transcript {
-    @minds[at + 1].secret == @minds[at].secret
-      and @minds[at + 1].links == @minds[at].links + [link_from(exchange, at)]
+    @minds[at + 1].secret == @answering[at].secret
+      and @minds[at + 1].links == @answering[at].links + [link_from(exchange, at)]
   }
   // That link ties only things that the needle has read.
-  claim every at, exchange in @transcript { ties_only(exchange, @minds[at], @minds[at + 1]) }
+  claim every at, exchange in @transcript { ties_only(exchange, @answering[at], @minds[at + 1]) }
   // So no reading is ever put down to an answer that you hadn't given yet.
   claim every at, then in @minds { predate(then.links, at) }
 
@@ -54,18 +63,32 @@ pub fn Interview.new(take guilty: Mind) -> Interview {
   proved require predate(guilty.links, 0)
   claim result.transcript.is_empty() and identical(result.mind_now(), old guilty)
 
-  Interview { transcript: [], minds: [guilty] }
+  start = Frozen.of(guilty)
+  Interview { transcript: [], minds: [start], answering: [start] }
 }
 
-pub fn Interview.mind_now(self) -> read Mind { @minds[@minds.size - 1] }
+pub fn Interview.mind_now(self) -> read Mind { @answering[@transcript.size].value }
+
+// Your mind when a word of this exchange was spoken.
+pub fn Interview.mind_when(self, at: Size, speaker: Speaker) -> read Mind {
+  require at <= @transcript.size
+
+  match speaker {
+    :examiner => @minds[at].value
+    :you => @answering[at].value
+  }
+}
 
 // Returns none when the interview is over.
 pub fn Interview.question(self) -> Question? { examiner.next_question(@transcript) }
 
-pub fn Interview.read_needle(self, things: [Text]) -> List<Reading> {
-  claim result.map(reading => reading.thing) == things and are_true(result, @mind_now())
+// Reads the needle at words of the exchange that's under way.
+pub fn Interview.read_needle(self, speaker: Speaker, things: [Text]) -> List<Reading> {
+  claim result.map(reading => reading.thing) == things
+  claim are_true(result, @mind_when(@transcript.size, speaker))
 
-  things.map(thing => Reading { thing, level: @mind_now().level(thing) })
+  then = @mind_when(@transcript.size, speaker)
+  things.map(thing => Reading { thing, level: then.level(thing) })
 }
 
 // Pass none for leaving, which isn't the same as saying nothing.
@@ -79,6 +102,7 @@ pub fn Interview.answer(edit self, answer: Str?) {
   claim @transcript.size == old @transcript.size + 1
   claim @transcript[..old @transcript.size] == old @transcript
   claim identical(@minds[..old @minds.size], old @minds)
+  claim identical(@answering[..old @answering.size], old @answering)
 
   // He hears just what was typed.
   claim @transcript[old @transcript.size].answer == answer
@@ -97,7 +121,9 @@ pub fn Interview.answer(edit self, answer: Str?) {
   var next = copy @mind_now()
   next.associate(link_from(exchange, @transcript.size))
   @transcript.push(exchange)
-  @minds.push(next)
+  after = Frozen.of(next)
+  @minds.push(after)
+  @answering.push(after)
 }
 
 // What he'd have seen if you left now, which includes the readings at the question that's waiting.
@@ -110,10 +136,10 @@ fn Interview.exchange(self, question: Question, answer: Str?) -> Exchange {
   mentions = words.mentions_in(answer else "", things_heard(@transcript))
   Exchange {
     question,
-    asked: @read_needle(question.stressed),
+    asked: @read_needle(:examiner, question.stressed),
     answer,
     mentions,
-    said: @read_needle(mentions.map(mention => mention.thing)),
+    said: @read_needle(:you, mentions.map(mention => mention.thing)),
   }
 }
 
@@ -158,21 +184,18 @@ spec fn is_first_highest(readings: [Reading], top: Int) -> Bool {
 fn gap_among(thing_count: Size) -> Gap { (4 * (thing_count - 3)).clamp(8, 40) }
 
 // Why the needle read as it did, at one of the things in an exchange.
-pub fn Interview.explain(self, at: Size, reading: Reading) -> Trace {
+pub fn Interview.explain(self, at: Size, speaker: Speaker, reading: Reading) -> Trace {
   require at < @transcript.size
-  claim if @transcript[at].asked.has(reading) or @transcript[at].said.has(reading) {
+
+  spec readings = if speaker is :you { @transcript[at].said } else { @transcript[at].asked }
+  spec then = @mind_when(at, speaker)
+  claim if readings.has(reading) {
     result.level == reading.level
       and (reading.level == 0
-        or is_chain(
-          @minds[at].links,
-          @minds[at].secret,
-          reading.thing,
-          reading.level,
-          result.steps,
-        ))
+        or is_chain(then.links, then.secret, reading.thing, reading.level, result.steps))
   }
 
-  @minds[at].trace(reading.thing)
+  @mind_when(at, speaker).trace(reading.thing)
 }
 
 // The examiner can't read your mind. Whatever is on two people's minds, if they give the same

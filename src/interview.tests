@@ -21,8 +21,9 @@ test "a later link warms an old topic, but not its old reading" {
   expect session.transcript[0].readings().all(reading => reading.level == 0)
   expect session.transcript[1].said == [Reading { thing: "llama", level: 0 }]
   expect session.transcript[2].said == [Reading { thing: "weather", level: 42 }]
-  expect session.explain(0, session.transcript[0].asked[0]) == Trace { level: 0, steps: [] }
-  expect session.explain(2, session.transcript[2].said[0]).steps.map(step => step.toward)
+  expect session.explain(0, :examiner, session.transcript[0].asked[0])
+    == Trace { level: 0, steps: [] }
+  expect session.explain(2, :you, session.transcript[2].said[0]).steps.map(step => step.toward)
     == ["cake", "marmalade", "llama"]
 }
 

@@ -70,7 +70,7 @@ fn movement(level: Int) -> Str {
 // The question, and what it does to the needle and to you.
 pub fn asking(session: Interview, question: Question) -> List<Text> {
   heading = "--- Question {session.transcript.size + 1} of {examiner.question_count} ---"
-  readings = session.read_needle(question.stressed)
+  readings = session.read_needle(:examiner, question.stressed)
   var lines = ["", heading] + says(question.text) + readings.map(reading => gauge(reading))
   if readings.max_by(reading => reading.level) is some(top) and top.level > 0 {
     lines += thinks(first_thought(session.mind_now(), top.thing))

@@ -5,7 +5,8 @@ import ./transcript { Glossary, things_heard }
 fn outcome(truth: Afternoon, replies: [Str], from_level: Int) -> Verdict {
   var session = Interview.new(truth.guilty_mind()), used = 0
   while session.question() is some(question) {
-    is_hot = session.read_needle(question.stressed).any(reading => reading.level >= from_level)
+    is_hot =
+      session.read_needle(:examiner, question.stressed).any(reading => reading.level >= from_level)
     if is_hot and replies.get(used) is some(reply) {
       session.answer(reply)
       used += 1
