@@ -60,7 +60,8 @@ fn explain_reading(session: Interview, at: Size, speaker: Speaker, reading: Read
   for step in reverse session.explain(at, speaker, reading).steps {
     link = session.mind_when(at, speaker).links[step.link]
     why = match link.origin {
-      :memory(thought) => thought
+      :memory(text) => text
+      :thought(when) => "You thought of them together at question {when + 1}."
       :answer(when) => {
         answer = excerpt(session.transcript[when].answer else "")
         "You tied them together at question {when + 1}: \"{answer}\""

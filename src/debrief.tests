@@ -119,3 +119,22 @@ test "the chart has each exchange's highest reading, and 'all' explains every ex
   ]
   expect respond(session, "all") == ["1", "2", "3"].flat_map(each => respond(session, each))
 }
+
+test "a thought explains your word, but not his, which came before it" {
+  var session = after(["No."])
+  _ = session.think("icing")
+  session.answer("Marmalade.")
+  expected = """
+
+    --- Question 2 ---
+    He said MARMALADE, and the needle read 58.
+      MARMALADE 58 -> CAKE 100
+          It had three layers, with marmalade between them.
+    You said MARMALADE, and the needle read 80.
+      MARMALADE 80 -> ICING 88
+          You thought of them together at question 2.
+      ICING 88 -> CAKE 100
+          You were only going to straighten the icing.
+    """
+  expect response(session, "2") == expected
+}

@@ -32,9 +32,12 @@ pub type Interview {
   // Each reading is of your mind as it was when the word was spoken.
   claim every at, exchange in @transcript { are_true(exchange.asked, @minds[at]) }
   claim every at, exchange in @transcript { are_true(exchange.said, @answering[at]) }
-  // Nothing changes while a question waits.
-  claim every at, then in @answering {
-    then.secret == @minds[at].secret and then.links == @minds[at].links
+  // While a question waits, your mind can gain a thought, and nothing else.
+  claim every at, then in @answering { gains_only_a_thought(@minds[at], then, at) }
+  // An interview has one thought at most, and a thought links two things at most.
+  claim every then in @answering { then.links.count(link => link.origin is :thought(_)) <= 1 }
+  claim every then in @answering {
+    every link in then.links { link.origin is not :thought(_) or link.things.size <= 2 }
   }
   // From an answer to the next question, your mind gains the link that it made, and no other.
   claim every at, exchange in @transcript {
@@ -43,11 +46,19 @@ pub type Interview {
   }
   // That link ties only things that the needle has read.
   claim every at, exchange in @transcript { ties_only(exchange, @answering[at], @minds[at + 1]) }
-  // So no reading is ever put down to an answer that you hadn't given yet.
+  // So no reading is ever put down to an answer or a thought that was still to come.
   claim every at, then in @minds { predate(then.links, at) }
 
 spec fn are_true(readings: [Reading], then: Mind) -> Bool {
   every reading in readings { reading.level == then.level(reading.thing) }
+}
+
+spec fn gains_only_a_thought(before: Mind, after: Mind, at: Int) -> Bool {
+  before.secret == after.secret
+    and before.links.is_prefix_of(after.links)
+    and every new in before.links.size..after.links.size {
+      after.links[new].origin is :thought(when) and when == at
+    }
 }
 
 spec fn ties_only(exchange: Exchange, before: Mind, after: Mind) -> Bool {
@@ -124,6 +135,47 @@ pub fn Interview.answer(edit self, answer: Str?) {
   after = Frozen.of(next)
   @minds.push(after)
   @answering.push(after)
+}
+
+pub type Thinking = about(Text) | had_already | not_one_thing
+
+// Makes the link that this line would make as an answer, but in silence.
+pub fn Interview.think(edit self, line: Str) -> Thinking {
+  require @transcript.size < examiner.question_count
+
+  claim never panics
+  claim terminates
+
+  // He hears nothing, and the question still waits, with the readings that it had.
+  claim @transcript == old @transcript and identical(@minds, old @minds)
+  claim @transcript_if_left() == (old self).transcript_if_left()
+  claim identical(@answering[..@transcript.size], old @answering[..@transcript.size])
+
+  // It's refused for just these reasons, and then changes nothing.
+  spec named = words.mentions_in(line, things_heard(old @transcript))
+  claim (result is :had_already)
+    == any link in (old self).mind_now().links { link.origin is :thought(_) }
+  claim result is :had_already or (result is :not_one_thing) == (named.size != 1)
+  claim result is :about(_) or identical(self, old self)
+
+  // Otherwise your mind gains the link that the answer would have made, and no other.
+  claim if result is :about(thing) and @question() is some(question) {
+    spoken = link_from((old self).exchange(question, line), @transcript.size)
+    thing == named[0].thing
+      and @mind_now().links
+        == (old self).mind_now().links + [Link { ..spoken, origin: :thought(@transcript.size) }]
+  }
+
+  if @mind_now().links.any(link => link.is_thought()) { return :had_already }
+  question = @question() else panic("the interview isn't over")
+  unspoken = @exchange(question, line)
+  [mention] = unspoken.mentions else return :not_one_thing
+
+  at = @transcript.size
+  var next = copy @mind_now()
+  next.associate(Link { ..link_from(unspoken, at), origin: :thought(at) })
+  @answering[at] = Frozen.of(next)
+  :about(mention.thing)
 }
 
 // What he'd have seen if you left now, which includes the readings at the question that's waiting.

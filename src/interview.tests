@@ -60,3 +60,48 @@ test "leaving is no answer, but the needle has been read at that question" {
   expect session.transcript[0].answer == "" and session.transcript[1].answer is none
   expect session.transcript[1].readings() == [Reading { thing: "marmalade", level: 58 }]
 }
+
+test "a thought makes an answer's link at once, and your answer is read with it in place" {
+  var session = after(["Yes."])
+  expect session.think("a turnip") == :about("turnip")
+  expect session.transcript.size == 1 and session.mind_now().level("turnip") == 50
+
+  session.answer("A turnip, a sock.")
+  expect session.transcript[1].said
+    == [Reading { thing: "turnip", level: 50 }, Reading { thing: "sock", level: 0 }]
+}
+
+test "a thought can warm his word, but not the reading that it had when he asked" {
+  var session = after([])
+  _ = session.think("the cake")
+  expect session.transcript_if_left()[0].asked == [Reading { thing: "weather", level: 0 }]
+
+  session.answer("The weather.")
+  expect session.transcript[0].readings().map(reading => reading.level) == [0, 92]
+}
+
+test "a thought is of just one thing, and a refusal doesn't use it up" {
+  var session = after(["Yes."])
+  expect session.think(each("", "about it", "a turnip in the shed")) == :not_one_thing
+  expect session.think("the cellar, or BASEMENTS") == :about("basement")
+}
+
+test "there's one thought, even if it tied nothing or spread nothing" {
+  var session = after([])
+  expect session.think(each("a turnip", "the weather", "cake")) is :about(_)
+  for _ in 0..each(0, 1, 12) { session.answer("No.") }
+  expect session.think(each("", "a sock", "a sock, a hat")) == :had_already
+}
+
+test "a thought knows the words of earlier answers" {
+  var session = after(["A wombat met Ahmed."])
+  (line, thing) = each(("Wombats", "wombat"), ("Ahmed", "ahmed"))
+  expect session.think(line) == :about(thing)
+}
+
+test "a thought teaches him no name, and no kind" {
+  var session = after(["Yes."])
+  expect session.think(each("of Ahmed", "in the gazebo")) is :about(_)
+  session.answer("Ahmed, with a gazebo.")
+  expect session.transcript[1].mentions == after(["Ahmed, with a gazebo."]).transcript[0].mentions
+}

@@ -8,11 +8,14 @@ pub const secret_level = 100
 pub type Level = Int where 0 <= it <= secret_level
 pub type Gap = Int where 1 <= it <= secret_level
 
-// Why some things are linked: a thought that you came in with, or your answer to a question.
-pub type Origin = memory(Text) | answer(Size)
+// Why some things are linked: a memory that you came in with, or what you said or only thought at a
+// question.
+pub type Origin = memory(Text) | answer(Size) | thought(Size)
 
 // Ties each of its things to each of the others.
 pub data Link { things: List<Text>, gap: Gap, origin: Origin }
+
+pub fn Link.is_thought(self) -> Bool { @origin is :thought(_) }
 
 // One move toward the secret, along the link at this position in the mind.
 pub data Step { link: Size, toward: Text }
@@ -34,10 +37,10 @@ pub spec fn is_chain(links: [Link], secret: Str, thing: Str, level: Int, steps: 
     and is_chain(links, secret, step.toward, level + link.gap, steps[..steps.size - 1])
 }
 
-// Any answer that made one of these links was among the first `count`.
+// Any answer or thought that made one of these links was at one of the first `count` questions.
 pub spec fn predate(links: [Link], count: Int) -> Bool {
   every link in links {
-    if link.origin is :answer(at) { at < count }
+    if link.origin is :answer(at) | :thought(at) { at < count }
   }
 }
 

@@ -81,9 +81,11 @@ pub fn asking(session: Interview, question: Question) -> List<Text> {
 
 fn first_thought(guilty: Mind, thing: Str) -> Text {
   step = guilty.trace(thing).steps.last() else return "Oh no."
+  tied = "tied {unicode.upper(thing)} to {unicode.upper(step.toward)}"
   match guilty.links[step.link].origin {
     :memory(text) => text
-    :answer(at) => "Your answer to question {at + 1} tied {unicode.upper(thing)} to {unicode.upper(step.toward)}."
+    :answer(at) => "Your answer to question {at + 1} {tied}."
+    :thought(at) => "Your thought at question {at + 1} {tied}."
   }
 }
 

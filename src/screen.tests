@@ -39,3 +39,13 @@ test "a question brings to mind the first link from the word that read highest" 
   expect thought_after(List.filled(10, "No.")) == "(You ate it on the roof, in light drizzle.)"
   expect thought_after(["Cake."]) == "(Oh no.)"
 }
+
+test "a later question brings your thought to mind" {
+  var session = Interview.new(Afternoon.from_seed(3).guilty_mind())
+  session.answer("No.")
+  _ = session.think("a turnip")
+  session.answer("A turnip.")
+  question = session.question() else panic("there's a third question")
+  expect asking(session, question).last()
+    == "      (Your thought at question 2 tied TURNIP to MARMALADE.)"
+}
