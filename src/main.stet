@@ -7,6 +7,7 @@ import ./ending
 import ./interview { Interview }
 import ./memories { Afternoon }
 import ./screen
+import ./transcript { Question }
 
 // Sit through a lie detector interview about a cake that you ate.
 data Options {
@@ -51,12 +52,24 @@ fn read_reply(edit input: io.Reader) -> Reply {
   if reply.lower_ascii() == "/quit" { :left(:quit) } else { :line(reply) }
 }
 
+// What follows /think, or none if that isn't the line's first word.
+fn thought_in(line: Str) -> Str? {
+  command = try line.words().first()
+  if command.lower_ascii() == "/think" { line.strip_prefix(command) } else { none }
+}
+
 // Deals with commands until the player answers, or leaves.
-fn read_answer(edit input: io.Reader, session: Interview) -> Reply {
+fn read_answer(edit input: io.Reader, edit session: Interview, question: Question) -> Reply {
   loop {
     reply = read_reply(edit input)
     :line(text) = reply else return reply
     if not text.starts_with("/") { return reply }
+    if thought_in(text) is some(line) {
+      outcome = session.think(line)
+      show(screen.thinking(session, question, outcome))
+      continue
+    }
+
     show(match text.lower_ascii() {
       "/mind" => screen.nerves(session.mind_now())
       "/notes" => screen.notes(session.transcript_if_left())
@@ -69,7 +82,7 @@ fn read_answer(edit input: io.Reader, session: Interview) -> Reply {
 fn sit_through(edit input: io.Reader, edit session: Interview) -> Exit? {
   while session.question() is some(question) {
     show(screen.asking(session, question))
-    match read_answer(edit input, session) {
+    match read_answer(edit input, edit session, question) {
       :line(answer) => session.answer(answer)
       :left(exit) => {
         session.answer(none)  // He has already seen the needle at this question.

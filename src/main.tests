@@ -438,12 +438,14 @@ test "reading the notebook changes nothing" (seed: Int, answers: Answers) with s
   })
 }
 
-test "the opening and the help tell of his notebook and his doubts" with scenarios {
+test "the opening and the help tell of his notebook, his doubts and your thought" with scenarios {
   with_game(() => {
     expected = """
       Type your answers. /mind shows your nerves, /help shows this, and /quit flees.
       /notes shows what he suspects. He doubts a thing that you drag in three times,
       or that you can't back up with another when he asks about it.
+      /think and one thing ties it to his word, unheard. You can do that once.
+
       """
     expect played(["/help"]).count(expected) == 2
   })
@@ -730,5 +732,72 @@ test "a rehearsed story can't hide the real place" with scenarios {
       === CAUGHT ===
       """
     expect beliefs_in(played(story + ["Only my gâteau."], seed: 4)) == expected
+  })
+}
+
+test "/think takes one thing, once, in any case of letters" with scenarios {
+  with_game(() => {
+    refused: List<Str> = ["/think", "/think about it", "/think a turnip in the shed", "/thinking"]
+    output = played(["Yes."] + refused + ["/THINK Turnips", "/think the shed", "No.", "/think"], 5)
+    first = """
+      YOU:  /think
+            (Think of just one thing.)
+      YOU:  /think about it
+            (Think of just one thing.)
+      YOU:  /think a turnip in the shed
+            (Think of just one thing.)
+      YOU:  /thinking
+      The needle jumps at any word
+      """
+    second = """
+      YOU:  /THINK Turnips
+            (You think hard about TURNIP.)
+            (Your nerves spread to TURNIP 50.)
+      YOU:  /think the shed
+            (You haven't another thought in your head.)
+      YOU:  No.
+            (You named nothing, so your nerves have nowhere to go.)
+
+      --- Question 3 of 13 ---
+      PELL: Well, well. Speaking of marmalade. How do you like your TOAST?
+            TOAST       [====/................]  22  twitches
+            (Toast is where marmalade is supposed to go.)
+      YOU:  /think
+            (You haven't another thought in your head.)
+      """
+    expect output.contains(first) and output.contains(second)
+  })
+}
+
+test "the rest of the line is read as an answer is, capitals and all" with scenarios {
+  with_game(() => {
+    expect played([each("/think of Ahmed", " /Think\tMr Ahmed's ")]).contains("hard about AHMED.")
+    expect played(["/think of ahmed"]).contains("(Think of just one thing.)")
+  })
+}
+
+test "what a thought has spread isn't put down to the answer as well" with scenarios {
+  with_game(() => {
+    expected = """
+      YOU:  /think the cake
+            (You think hard about CAKE.)
+            (Your nerves spread to WEATHER 92.)
+      YOU:  A turnip.
+            (Your nerves spread to TURNIP 84.)
+      """
+    output = played(["/think the cake", "A turnip."])
+    expect output.contains(expected)
+    expect output.contains("   1. WEATHER     [/....................]   0  lies still")
+  })
+}
+
+test "thinking of his own word spreads nothing, and uses up the thought" with scenarios {
+  with_game(() => {
+    expected = """
+            (You think hard about MARMALADE.)
+      YOU:  /think a turnip
+            (You haven't another thought in your head.)
+      """
+    expect played(["Yes.", "/think marmalade", "/think a turnip"]).contains(expected)
   })
 }

@@ -3,7 +3,7 @@ import unicode
 import unicode/wrapping
 import ./doubts
 import ./examiner
-import ./interview { Interview }
+import ./interview { Interview, Thinking }
 import ./memories { Afternoon }
 import ./mind { Mind }
 import ./notebook
@@ -52,6 +52,7 @@ pub fn help() -> List<Text> {
   paragraph("", advice)
     + ["", "Type your answers. /mind shows your nerves, /help shows this, and /quit flees."]
     + paragraph("", warning)
+    + ["/think and one thing ties it to his word, unheard. You can do that once."]
 }
 
 pub fn gauge(reading: Reading, label: Str = "") -> Text {
@@ -89,6 +90,26 @@ fn first_thought(guilty: Mind, thing: Str) -> Text {
   }
 }
 
+// What came of trying to think of something, at the question that's waiting.
+pub fn thinking(session: Interview, question: Question, outcome: Thinking) -> List<Text> {
+  match outcome {
+    :had_already => thinks("You haven't another thought in your head.")
+    :not_one_thing => thinks("Think of just one thing.")
+    :about(thing) => {
+      before = session.mind_when(session.transcript.size, :examiner)
+      thinks("You think hard about {unicode.upper(thing)}.")
+        + (spreading(before, session.mind_now(), question.stressed + [thing]) else [])
+    }
+  }
+}
+
+// Which of these things a new link has warmed, or none if it warmed none of them.
+fn spreading(before: Mind, after: Mind, things: [Text]) -> List<Text>? {
+  warmed = Set.of(things.filter(thing => after.level(thing) > before.level(thing))).keys()
+  if warmed.is_empty() { return none }
+  thinks("Your nerves spread to {with_levels(after, warmed)}.")
+}
+
 // What the latest answer did: the words that the needle caught, where your nerves went, and what he
 // has begun to doubt.
 pub fn answered(session: Interview) -> List<Text> {
@@ -97,11 +118,9 @@ pub fn answered(session: Interview) -> List<Text> {
   at = session.transcript.size - 1
   exchange = session.transcript[at]
   var lines = exchange.said.filter(reading => reading.level > 0).map(reading => gauge(reading))
-  now = session.mind_now()
-  warmed = exchange.readings().filter(reading => now.level(reading.thing) > reading.level)
-  if not warmed.is_empty() {
-    things = Set.of(warmed.map(reading => reading.thing)).keys()
-    lines += thinks("Your nerves spread to {with_levels(now, things)}.")
+  things = exchange.readings().map(reading => reading.thing)
+  if spreading(session.mind_when(at, :you), session.mind_now(), things) is some(spread) {
+    lines += spread
   } else if exchange.said.is_empty() and exchange.peak() >= jump_level {
     lines += thinks("You named nothing, so your nerves have nowhere to go.")
   }
