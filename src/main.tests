@@ -801,3 +801,133 @@ test "thinking of his own word spreads nothing, and uses up the thought" with sc
     expect played(["Yes.", "/think marmalade", "/think a turnip"]).contains(expected)
   })
 }
+
+test "a thought shows in /mind at once, and in his notebook only once you say it" with scenarios {
+  with_game(() => {
+    replies = ["Yes.", "/think a turnip", "/mind", "/notes", "I prefer a turnip.", "/quit", "2"]
+    output = played(replies, seed: 3)
+    answer = """
+      YOU:  I prefer a turnip.
+            TURNIP      [==========/..........]  50  JUMPS
+
+      --- Question 3 of 13 ---
+      PELL: Well, well. What does your family think about the TURNIP?
+            TURNIP      [==========/..........]  50  JUMPS
+            (Your thought at question 2 tied TURNIP to MARMALADE.)
+      """
+    explanation = """
+      You said TURNIP, and the needle read 50.
+        TURNIP 50 -> MARMALADE 58
+            You thought of them together at question 2.
+        MARMALADE 58 -> CAKE 100
+      """
+    expect output.contains("ACCOUNTS 50, TURNIP 50, DIET 48")
+    expect pages_in(output) == pages_in(played(["Yes.", "/notes"], seed: 3))
+    expect output.contains(answer) and output.contains(explanation)
+    expect output.contains("The needle does not lie: TURNIP 50, MARMALADE 58.")
+  })
+}
+
+test "a thought gives him no lead, and stays out of his report" with scenarios {
+  with_game(() => {
+    output = played(["Yes.", "/think the llama", "No.", "/notes", "/quit", "/notes"], seed: 3)
+    thought = """
+      YOU:  /think the llama
+            (You think hard about LLAMA.)
+            (Your nerves spread to LLAMA 50.)
+
+      """
+    expect output.contains(thought)
+    expect output.replace(thought, "") == played(["Yes.", "No.", "/notes", "/quit", "/notes"], 3)
+  })
+}
+
+test "a thought that spreads nothing can be warmed later" with scenarios {
+  with_game(() => {
+    replies = ["/think a turnip", "Yes.", "Only in this weather.", "A turnip.", "/quit", "3"]
+    output = played(replies, seed: 2)
+    expected = """
+      You said TURNIP, and the needle read 42.
+        TURNIP 42 -> WEATHER 50
+            You thought of them together at question 1.
+        WEATHER 50 -> MARMALADE 58
+            You tied them together at question 2: "Only in this weather."
+      """
+    expect output.contains("      (You think hard about TURNIP.)\nYOU:  Yes.\n")
+    expect output.contains(expected)
+  })
+}
+
+test "the needle gives a thought away in a line-up" with scenarios {
+  with_game(() => {
+    noes: List<Str> = List.filled(6, "No.")
+    output = played(noes + ["/think the cellar", "No."] + noes + ["11"], seed: 3)
+    expected = """
+            BASEMENT    [==================/..]  92  LEAPS
+            CUPBOARD    [/....................]   0  lies still
+            LIFT        [/....................]   0  lies still
+            ROOF        [=============/.......]  66  JUMPS
+            (Your thought at question 7 tied BASEMENT to CAKE.)
+      """
+    expect output.contains(expected)
+    expect output.contains("The needle does not lie: CAKE 100, BASEMENT 92, TROWEL 60,")
+    expect output.contains("92 -> CAKE 100\n      You thought of them together at question 7.")
+  })
+}
+
+test "a thought drags nothing in" with scenarios {
+  with_game(() => {
+    start: List<Str> = ["Yes.", "/think the shed", "In the shed.", "A sock.", "The shed, a hat."]
+    output = played(start + ["/notes", "The shed, a lemon.", "/notes", "/quit"], seed: 4)
+    expected = """
+            Crime:      MARMALADE 58, HAT 52
+            Place:      SHED 58
+            Implement:  -
+            Accomplice: -
+            Twice:      SHED
+            Doubted:    -
+      PELL: SHED. That makes three times. Rehearsed, I think.
+            Crime:      MARMALADE 58, HAT 52, LEMON 52
+            Place:      SHED 50
+            Implement:  -
+            Accomplice: -
+            Twice:      -
+            Doubted:    SHED
+      The needle does not lie: MARMALADE 58, SHED 50, HAT 42.
+      === FLED ===
+      """
+    expect beliefs_in(output) == expected
+    expect output.contains("(Your answer to question 4 tied HAT to SHED.)")
+  })
+}
+
+test "a thought backs nothing up" with scenarios {
+  with_game(() => {
+    expected = """
+            (Your nerves spread to TUBA 42.)
+      YOU:  No.
+            (You named nothing, so your nerves have nowhere to go.)
+      PELL: LLAMA. And nothing to say about it. Invented, I think.
+      """
+    expect played(["Yes.", "Only with my llama.", "/think a tuba", "No."]).contains(expected)
+  })
+}
+
+test "in a line-up, a thought links to the word that read highest" with scenarios {
+  with_game(() => {
+    end: List<Str> = ["/think the shed", "Only the shed.", "No.", "No.", "11"]
+    expected = """
+      You said SHED, and the needle read 58.
+        SHED 58 -> BASEMENT 66
+            You thought of them together at question 11.
+      """
+    expect played(List.filled(10, "No.") + end, seed: 6).contains(expected)
+  })
+}
+
+test "after the chart, /think just brings the offer again" with scenarios {
+  with_game(() => {
+    before: List<Str> = each(["/quit"], ["/think a sock", "/quit"], List.filled(13, "No."))
+    expect played(before + ["/think a turnip"]).contains("YOU:  /think a turnip\n\n{offer}\n")
+  })
+}
