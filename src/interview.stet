@@ -288,11 +288,13 @@ proof fn old_guilt_lasts(session: Interview, at: Size, thing: Str) {
   }
 }
 
-// His doubts never leave him without a theory, since the first jump is at something that made you
-// jump when you walked in.
+// Until you have a thought, his doubts never leave him without a suspect, since the first jump is
+// at something that made you jump when you walked in. A thought can start the jumps from an unread
+// thing.
 pub proof fn any_jump_gives_a_theory(session: Interview, at: Size, jump: Reading) {
   require at < session.transcript.size and jump.level >= 30
   require session.transcript[at].asked.has(jump) or session.transcript[at].said.has(jump)
+  require every link in session.answering[at].links { link.origin is not :thought(_) }
   claim not theory.form_theory(session.transcript).evidence().is_empty()
 
   follow_back(session, at, jump.thing)
@@ -301,6 +303,7 @@ pub proof fn any_jump_gives_a_theory(session: Interview, at: Size, jump: Reading
 // Follows a jump back through your answers, to a thing that made you jump when you walked in.
 proof fn follow_back(session: Interview, at: Size, thing: Str) {
   require at < session.minds.size
+  require every link in session.minds[at].links { link.origin is not :thought(_) }
   require session.minds[at].level(thing) >= 30 and was_read(session.transcript, thing)
   claim not theory.form_theory(session.transcript).evidence().is_empty()
   decreases at

@@ -9,16 +9,22 @@ pub fn write_up(so_far: [Exchange], found: Theory) -> List<Text> uses nothing {
   // Its caller knows what really happened, and mustn't improve his theory.
   proved require found == theory.form_theory(so_far)
 
-  if found.evidence().is_empty() {
+  // Any jump gets a finding, even if his doubts have left him no suspect to put in it.
+  claim result[0].starts_with("It is my finding") == any exchange in so_far {
+    any reading in exchange.asked + exchange.said { reading.level >= 30 }
+  }
+
+  if not so_far.any(exchange => exchange.readings().any(reading => reading.is_jump())) {
     return ["The needle never jumped. Either the subject is innocent or it was not plugged in."]
   }
 
   glossary = Glossary.new(so_far)
   levels = found.evidence().map(reading => "{unicode.upper(reading.thing)} {reading.level}")
-  var paragraphs: List<Text> = [
-    finding(found, glossary),
-    "The needle does not lie: {levels.join(", ")}.",
-  ]
+  var paragraphs: List<Text> = [finding(found, glossary)]
+  if not levels.is_empty() {
+    paragraphs.push("The needle does not lie: {levels.join(", ")}.")
+  }
+
   if quotation(so_far, found) is some(answer) {
     paragraphs.push("Nor can I forget the subject's own words: \"{answer}\"")
   }

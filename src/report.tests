@@ -65,3 +65,18 @@ test "a thing keeps the kind that it had when you first spoke of it clearly" {
   expect written(["No.", "gazebo", "tea in the gazebo", "with the gazebo"])[0]
     .contains("somewhere about the GAZEBO, acting alone.")
 }
+
+test "he still has a finding if he doubts all that a thought made jump" {
+  var session = Interview.new(Afternoon.from_seed(1).guilty_mind())
+  _ = session.think("the cake")
+  for things in ["a sock, a turnip", "a sock", "a turnip", "a sock, a turnip"] {
+    session.answer("The weather, {things}.")
+  }
+
+  so_far = session.transcript_if_left()
+  expect write_up(so_far, theory.form_theory(so_far)) == [
+    "It is my finding that the subject did something, acting alone.",
+    "I recommend a second, longer interview.",
+    "P.S. I was not taken in by SOCK, TURNIP, WEATHER.",
+  ]
+}
