@@ -32,7 +32,7 @@ pub type Interview {
   // Each reading is of your mind as it was when the word was spoken.
   claim every at, exchange in @transcript { are_true(exchange.asked, @minds[at]) }
   claim every at, exchange in @transcript { are_true(exchange.said, @answering[at]) }
-  // While a question waits, your mind can gain a thought, and nothing else.
+  // While a question waits, your mind can gain a thought or respell it, and nothing else.
   claim every at, then in @answering { gains_only_a_thought(@minds[at], then, at) }
   // An interview has one thought at most, and a thought links two things at most.
   claim every then in @answering { then.links.count(link => link.origin is :thought(_)) <= 1 }
@@ -55,10 +55,20 @@ spec fn are_true(readings: [Reading], then: Mind) -> Bool {
 
 spec fn gains_only_a_thought(before: Mind, after: Mind, at: Int) -> Bool {
   before.secret == after.secret
-    and before.links.is_prefix_of(after.links)
+    and keeps_links(before.links, after.links)
     and every new in before.links.size..after.links.size {
       after.links[new].origin is :thought(when) and when == at
     }
+}
+
+// Each link is still there as it was, except for how a thought's things are spelled.
+spec fn keeps_links(before: [Link], after: [Link]) -> Bool {
+  before.size <= after.size and every at, link in before {
+    after[at].origin == link.origin
+      and after[at].gap == link.gap
+      and after[at].things.size == link.things.size
+      and (link.origin is :thought(_) or after[at].things == link.things)
+  }
 }
 
 spec fn ties_only(exchange: Exchange, before: Mind, after: Mind) -> Bool {
@@ -113,7 +123,7 @@ pub fn Interview.answer(edit self, answer: Str?) {
   claim @transcript.size == old @transcript.size + 1
   claim @transcript[..old @transcript.size] == old @transcript
   claim identical(@minds[..old @minds.size], old @minds)
-  claim identical(@answering[..old @answering.size], old @answering)
+  claim identical(@answering[..old @transcript.size], old @answering[..@transcript.size])
 
   // He hears just what was typed.
   claim @transcript[old @transcript.size].answer == answer
@@ -123,11 +133,13 @@ pub fn Interview.answer(edit self, answer: Str?) {
 
   // The mind gains the link that this answer makes, and no other.
   claim @mind_now().secret == (old self).mind_now().secret
-  claim @mind_now().links
-    == (old self).mind_now().links
-      + [link_from(@transcript[old @transcript.size], old @transcript.size)]
+  claim @mind_now().links.size == (old self).mind_now().links.size + 1
+  claim keeps_links((old self).mind_now().links, @mind_now().links)
+  claim @mind_now().links.last()
+    == link_from(@transcript[old @transcript.size], old @transcript.size)
 
   question = @question() else panic("the interview isn't over")
+  if answer is some(text) { @respell_thought(text) }
   exchange = @exchange(question, answer)
   var next = copy @mind_now()
   next.associate(link_from(exchange, @transcript.size))
@@ -135,6 +147,19 @@ pub fn Interview.answer(edit self, answer: Str?) {
   after = Frozen.of(next)
   @minds.push(after)
   @answering.push(after)
+}
+
+// You may think of wombats, and then say "a wombat". He can only have the word that he hears, so
+// it's your mind that goes over to his spelling.
+fn Interview.respell_thought(edit self, answer: Str) {
+  at = @mind_now().links.find_where(link => link.is_thought()) else return
+  var heard = things_heard(@transcript)
+  heard.extend(words.mentions_in(answer, heard).map(mention => mention.thing))
+  unspoken = @mind_now().links[at].things
+  spoken = unspoken.map(thing => words.heard_form(thing, heard))
+  if spoken != unspoken {
+    @answering[@transcript.size] = Frozen.of(@mind_now().relinked(at, spoken))
+  }
 }
 
 pub type Thinking = about(Text) | had_already | not_one_thing

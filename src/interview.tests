@@ -105,3 +105,16 @@ test "a thought teaches him no name, and no kind" {
   session.answer("Ahmed, with a gazebo.")
   expect session.transcript[1].mentions == after(["Ahmed, with a gazebo."]).transcript[0].mentions
 }
+
+test "a thought's singular or plural is the same thing, and he has it as you first say it" {
+  (thought, said) = each(("wombats", "wombat"), ("wombat", "wombats"), ("dodoes", "dodo"))
+  var session = after(["Yes."])
+  expect session.think(thought) == :about(thought)
+  if each(false, true) { session.answer("No.") }
+  for answer in [said, thought] {
+    session.answer(answer)
+    expect session.transcript.last()?.said == [Reading { thing: said, level: 50 }]
+  }
+
+  expect session.mind_now().links.all(link => not link.things.has(thought))
+}

@@ -931,3 +931,13 @@ test "after the chart, /think just brings the offer again" with scenarios {
     expect played(before + ["/think a turnip"]).contains("YOU:  /think a turnip\n\n{offer}\n")
   })
 }
+
+test "think of wombats and say a wombat, and the needle jumps at his word for it" with scenarios {
+  with_game(() => {
+    rest: List<Str> = ["A wombat.", "/mind", "Wombats in a hat.", "/quit", "all"]
+    plural = played(["Yes.", "/think wombats"] + rest).cut_text("YOU:  A wombat.").1
+    singular = played(["Yes.", "/think a wombat"] + rest).cut_text("YOU:  A wombat.").1
+    expect plural == singular
+    expect plural is some(output) and output.contains("question 2 tied WOMBAT to MARMALADE.")
+  })
+}

@@ -107,6 +107,25 @@ pub fn Mind.associate(edit self, take link: Link) {
   }
 }
 
+// The mind that you'd have if this link had always tied these things.
+pub fn Mind.relinked(self, at: Size, take things: List<Text>) -> Mind {
+  require at < @links.size
+  claim result.secret == @secret and result.links.size == @links.size
+  claim every other, link in @links {
+    result.links[other] == if other == at { Link { ..link, things: old things } } else { link }
+  }
+
+  var links = copy @links, mind = Mind.new(@secret)
+  links[at].things = things
+  for done, link in links {
+    invariant mind.links == links[..done] and mind.secret == @secret
+
+    mind.associate(link)
+  }
+
+  mind
+}
+
 fn level_in(traces: Traces, thing: Str) -> Level { traces.get(thing)?.level else 0 }
 
 fn has_more_to_spread(traces: Traces, link: Link) -> Bool {

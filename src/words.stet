@@ -25,6 +25,11 @@ pub fn mentions_in(answer: Str, heard: Set<Text>) -> List<Mention> {
   found.map((thing, sense) => Mention { thing, sense })
 }
 
+// The thing's singular or plural, if that has been heard and the thing itself hasn't.
+pub fn heard_form(thing: Str, heard: Set<Text>) -> Text {
+  number_forms(thing).first_where(form => heard.has(form)) else thing
+}
+
 // Keyboards give several marks for one, and the letter "ŉ" has one built in.
 fn with_plain_apostrophes(text: Str) -> Text {
   unicode.split_where(text, c => c is '’' | '‘' | 'ʼ' | '´' | '`').join("'").replace("ŉ", "'n")
