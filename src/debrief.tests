@@ -1,5 +1,5 @@
 import ./memories { Afternoon }
-import ./players { Answers, sat_through }
+import ./players { Answers, Thought, sat_through, think_if_due }
 
 fn after(answers: [Str]) -> Interview {
   var session = Interview.new(Afternoon.from_seed(1).guilty_mind())
@@ -43,12 +43,14 @@ test "a long answer or word is cut short after 200 bytes" {
 // A few words, so that answers often link the same things in new ways.
 type Word = cake | marmalade | weather | toast | llama | shed | tuba | roof | wobble
 
-test "every reading is explained, and later answers never change the explanation" (
+test "every reading is explained, and later answers and thoughts never change the explanation" (
   truth: Afternoon,
   answers: [List<Word>; 13],
+  thought: Thought?,
 ) {
   var session = Interview.new(truth.guilty_mind()), at_the_time = List<List<Text>>()
   for at, answer in answers {
+    think_if_due(edit session, thought)
     session.answer(answer.map(word => word.name).join(" "))
     at_the_time.push(explain_exchange(session, at))
   }
@@ -83,11 +85,30 @@ fn really_ties(
     and things.all(thing => exchange.readings().any(reading => reading.thing == thing))
 }
 
+// The same for a thought, which has to have come before the word was spoken.
+fn thought_ties(
+  so_far: [transcript.Exchange],
+  speaker: Speaker,
+  thought: Thought,
+  why: Str,
+  things: [Text],
+  gap: Int,
+) -> Bool {
+  exchange = so_far.get(thought.at) else return false
+  topic = exchange.asked.max_by(reading => reading.level) else return false
+  why == "You thought of them together at question {thought.at + 1}."
+    and (speaker is :you or thought.at < so_far.size - 1)
+    and gap == 8
+    and things.has(thought.word.name)
+    and things.has(topic.thing)
+}
+
 test "each printed chain runs from its word to the cake, by reasons that you had at the time" (
   truth: Afternoon,
   answers: Answers,
+  thought: Thought?,
 ) {
-  session = sat_through(truth, answers)
+  session = sat_through(truth, answers, thought)
   for at, exchange in session.transcript {
     spoken = exchange.asked.map(reading => (Speaker.examiner, reading))
       + exchange.said.map(reading => (Speaker.you, reading))
@@ -99,8 +120,11 @@ test "each printed chain runs from its word to the cake, by reasons that you had
         expect parts[..3].join(" ") == "{thing.upper_ascii()} {level} ->"
         (nearer, nearer_level) = (parts[3].lower_ascii(), parts[4].to_int() else 0)
         why = parts[5..].join(" ")
-        earlier = session.transcript[..at]
-        expect really_ties(truth, earlier, why, [thing, nearer], nearer_level - level)
+        things: List<Text> = [thing, nearer]
+        gap = nearer_level - level
+        expect really_ties(truth, session.transcript[..at], why, things, gap)
+          or (thought is some(had)
+            and thought_ties(session.transcript[..at + 1], speaker, had, why, things, gap))
         thing = nearer
         level = nearer_level
       }

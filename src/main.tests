@@ -1,6 +1,6 @@
 // These tests run the real main on a simulated machine.
 import server/scenarios { becomes_true, run_command, start_command }
-import ./players { Answers, Twin, Word, sat_through, typed }
+import ./players { Answers, Turn, Twin, Word, sat_through, typed }
 import ./report
 import ./theory
 
@@ -407,9 +407,11 @@ test "the notebook leads with the theory that he writes if you leave then" (
   seed: Int,
   answers: Answers,
   count: AnswerCount,
+  thought: Word?,
 ) with scenarios {
   with_game(() => {
-    lines = answers[..count].map(answer => typed(answer))
+    var lines = answers[..count].map(answer => typed(answer))
+    if thought is some(word) { lines.push("/think {word.name}") }
     output = played(lines.map(line => line[..]) + ["/notes", "/quit", "/notes"], seed)
     [page, final_page] = pages_in(output) else panic("the notebook is shown twice")
     expect final_page == page
@@ -939,5 +941,58 @@ test "think of wombats and say a wombat, and the needle jumps at his word for it
     singular = played(["Yes.", "/think a wombat"] + rest).cut_text("YOU:  A wombat.").1
     expect plural == singular
     expect plural is some(output) and output.contains("question 2 tied WOMBAT to MARMALADE.")
+  })
+}
+
+// Takes out a line that you typed, and the indented lines that it printed.
+fn without_reply(output: Str, reply: Str) -> Text {
+  (before, some(rest)) = output.cut_text("YOU:  {reply}\n") else panic("the reply is echoed")
+  lines = rest.lines()
+  before
+    + lines[lines.find_where(line => not line.starts_with("      ")) else 0..].join("\n")
+    + "\n"
+}
+
+test "a thought of something that's never spoken changes nothing else in the game" (
+  seed: Int,
+  answers: Answers,
+  at: Turn,
+) with scenarios {
+  with_game(() => {
+    lines = answers.map(answer => typed(answer))
+    plain: List<Str> = lines.map(line => line[..]) + ["/notes", "all"]
+    thought = "/think in a zeppelin"
+    output = played(plain[..at] + [thought] + plain[at..], seed)
+    expect output.contains("(You think hard about ZEPPELIN.)")
+    expect without_reply(output, thought) == played(plain, seed)
+  })
+}
+
+// Where a reply spread your nerves, and all that /mind shows after it.
+fn nerves_after(earlier: [Str], reply: Str, seed: Int) -> (Text, Text) {
+  output = played(earlier + [reply, "/mind"], seed)
+  (_, some(rest)) = output.cut_text("YOU:  {reply}\n") else panic("the reply is echoed")
+  spread = rest.cut_text("(Your nerves spread to").1 else ""
+  nerves = rest.cut_text("(Try not to think").1 else panic("/mind is shown")
+  (spread.cut(')').0, nerves.cut(')').0)
+}
+
+type EarlyTurn = Int where 0 <= it < 12
+
+test "a thought does to your nerves just what the same answer would" (
+  seed: Int,
+  answers: Answers,
+  at: EarlyTurn,
+  word: Word,
+) with scenarios {
+  with_game(() => {
+    lines = answers[..at].map(answer => typed(answer))
+    earlier = lines.map(line => line[..])
+    line = "A {word.name}."
+    if word is :the | :near {
+      expect played(earlier + ["/think {line}"], seed).contains("(Think of just one thing.)")
+    } else {
+      expect nerves_after(earlier, "/think {line}", seed) == nerves_after(earlier, line, seed)
+    }
   })
 }

@@ -30,9 +30,21 @@ pub type Answers = [Answer; 13]
 
 pub fn typed(answer: Answer) -> Text { answer.map(word => word.name).join(" ") }
 
-pub fn sat_through(truth: Afternoon, answers: Answers) -> Interview {
+// What you try to think of, and at which question.
+pub data Thought { at: Turn, word: Word }
+pub type Turn = Int where 0 <= it < 13
+
+pub fn think_if_due(edit session: Interview, thought: Thought?) {
+  if thought is some(due) and due.at == session.transcript.size { _ = session.think(due.word.name) }
+}
+
+pub fn sat_through(truth: Afternoon, answers: Answers, thought: Thought? = none) -> Interview {
   var session = Interview.new(truth.guilty_mind())
-  for answer in answers { session.answer(typed(answer)) }
+  for answer in answers {
+    think_if_due(edit session, thought)
+    session.answer(typed(answer))
+  }
+
   session
 }
 

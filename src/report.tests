@@ -1,6 +1,6 @@
 import ./interview { Interview }
 import ./memories { Afternoon }
-import ./players { Answers, doubted_by_model, sat_through }
+import ./players { Answers, Thought, doubted_by_model, sat_through }
 
 fn written(answers: [Str]) -> List<Text> {
   var session = Interview.new(Afternoon.from_seed(1).guilty_mind())
@@ -36,8 +36,9 @@ test "he makes do when little or nothing jumped" {
 test "the report names all of his theory, and only its P.S. names what didn't jump" (
   truth: Afternoon,
   answers: Answers,
+  thought: Thought?,
 ) {
-  whole = sat_through(truth, answers).transcript
+  whole = sat_through(truth, answers, thought).transcript
   for count in 1..=whole.size {
     so_far = whole[..count]
     found = theory.form_theory(so_far)

@@ -1,4 +1,4 @@
-import ./players { Answer, Answers, sat_through, typed }
+import ./players { Answer, Answers, Thought, sat_through, typed }
 import ./transcript { Glossary, things_heard }
 
 // Answers the first questions that jump with these replies, and all others with "No."
@@ -88,11 +88,26 @@ test "nor is any one thing that's on your mind, with a story" {
   }
 }
 
+test "nor can a thought make it so, wherever it falls" {
+  truth = Afternoon { hideout: :roof, cutlery: :ruler, witness: :pigeon, blunder: :hid_swan }
+  answer = each("Maureen, a turnip, the shed, a tuba.", "Maureen, frosting, Accounts, a fork.")
+  (thought, due) = (each("cake", "the lift", "a trowel", "a tuba"), each(0..13))
+  var session = Interview.new(truth.guilty_mind())
+  for at in 0..13 {
+    if at == due { expect session.think(thought) is :about(_) }
+    session.answer(answer)
+  }
+
+  expect mark(theory.form_theory(session.transcript), truth).verdict(has_fled: false)
+    != :perfect_crime
+}
+
 test "once the needle has read a part of the truth, it stays a suspect" (
   truth: Afternoon,
   answers: Answers,
+  thought: Thought?,
 ) {
-  whole = sat_through(truth, answers).transcript
+  whole = sat_through(truth, answers, thought).transcript
   for count in 1..=whole.size {
     so_far = whole[..count]
     suspects = theory.ranked_suspects(so_far, Glossary.new(so_far))
