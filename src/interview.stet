@@ -22,7 +22,10 @@ pub type Interview {
   }
   // The things in each answer come from its words and the transcript before it.
   claim every at, exchange in @transcript {
-    words.mentions_in(exchange.answer else "", things_heard(@transcript[..at])) == exchange.mentions
+    match exchange.answer {
+      some(text) => words.mentions_in(text, things_heard(@transcript[..at])) == exchange.mentions
+      none => exchange.mentions.is_empty()
+    }
   }
   // The needle is read at every word that he stresses, and at every thing that you mention.
   claim every exchange in @transcript {
@@ -152,6 +155,12 @@ pub fn Interview.answer(edit self, answer: Str?) {
 // You may think of wombats, and then say "a wombat". He can only have the word that he hears, so
 // it's your mind that goes over to his spelling.
 fn Interview.respell_thought(edit self, answer: Str) {
+  claim @transcript == old @transcript and identical(@minds, old @minds)
+  claim identical(@answering[..@transcript.size], old @answering[..@transcript.size])
+  claim @mind_now().secret == (old self).mind_now().secret
+  claim @mind_now().links.size == (old self).mind_now().links.size
+  claim keeps_links((old self).mind_now().links, @mind_now().links)
+
   at = @mind_now().links.find_where(link => link.is_thought()) else return
   var heard = things_heard(@transcript)
   heard.extend(words.mentions_in(answer, heard).map(mention => mention.thing))
@@ -210,7 +219,7 @@ pub fn Interview.transcript_if_left(self) -> List<Exchange> {
 }
 
 fn Interview.exchange(self, question: Question, answer: Str?) -> Exchange {
-  mentions = words.mentions_in(answer else "", things_heard(@transcript))
+  mentions = answer.map(text => words.mentions_in(text, things_heard(@transcript))) else []
   Exchange {
     question,
     asked: @read_needle(:examiner, question.stressed),
@@ -296,7 +305,9 @@ pub proof fn old_guilt_stays_suspect(session: Interview, thing: Str) {
   require session.minds[0].level(thing) >= 30 and was_read(session.transcript, thing)
   claim is_suspect(session.transcript, thing)
 
-  prove every at in 0..session.minds.size { session.minds[at].level(thing) >= 30 } by {
+  prove every at in 0..session.minds.size {
+    session.minds[at].level(thing) >= 30 and session.answering[at].level(thing) >= 30
+  } by {
     old_guilt_lasts(session, at, thing)
   }
 
@@ -306,11 +317,37 @@ pub proof fn old_guilt_stays_suspect(session: Interview, thing: Str) {
 proof fn old_guilt_lasts(session: Interview, at: Size, thing: Str) {
   require at < session.minds.size
   claim session.minds[at].level(thing) >= session.minds[0].level(thing)
+  claim session.answering[at].level(thing) >= session.minds[0].level(thing)
 
-  if at > 0 {
-    old_guilt_lasts(session, at - 1, thing)
-    mind.nothing_is_calmed(session.minds[at - 1], session.minds[at], thing)
-  }
+  memories_last(session, at)
+  mind.nothing_is_calmed(session.minds[0], session.minds[at], thing)
+  mind.nothing_is_calmed(session.minds[0], session.answering[at], thing)
+}
+
+// You keep every link that you walked in with.
+proof fn memories_last(session: Interview, at: Size) {
+  require at < session.minds.size
+  claim holds_all_of(session.minds[at], session.minds[0])
+  claim holds_all_of(session.answering[at], session.minds[0])
+
+  if at > 0 { memories_last(session, at - 1) }
+}
+
+spec fn holds_all_of(later: Mind, earlier: Mind) -> Bool {
+  earlier.secret == later.secret and earlier.links.is_prefix_of(later.links)
+}
+
+// Until you have a thought, the needle reads your words as it does his.
+proof fn reads_alike(session: Interview, at: Size, thing: Str) {
+  require at < session.minds.size
+  require every link in session.answering[at].links { link.origin is not :thought(_) }
+  claim session.answering[at].links == session.minds[at].links
+  claim session.answering[at].level(thing) == session.minds[at].level(thing)
+
+  prove session.answering[at].links == session.minds[at].links
+
+  mind.nothing_is_calmed(session.minds[at], session.answering[at], thing)
+  mind.nothing_is_calmed(session.answering[at], session.minds[at], thing)
 }
 
 // Until you have a thought, his doubts never leave him without a suspect, since the first jump is
@@ -322,6 +359,7 @@ pub proof fn any_jump_gives_a_theory(session: Interview, at: Size, jump: Reading
   require every link in session.answering[at].links { link.origin is not :thought(_) }
   claim not theory.form_theory(session.transcript).evidence().is_empty()
 
+  reads_alike(session, at, jump.thing)
   follow_back(session, at, jump.thing)
 }
 
@@ -342,12 +380,17 @@ proof fn follow_back(session: Interview, at: Size, thing: Str) {
   exchange = session.transcript[at - 1]
   if (exchange.asked[..] + exchange.said[..]).first_where(reading => reading.level >= 30)
       is some(source) {
+    reads_alike(session, at - 1, source.thing)
     follow_back(session, at - 1, source.thing)
   } else {
-    before = session.minds[at - 1]
-    prove every reading in exchange.asked { before.level(reading.thing) < 30 }
+    before = session.answering[at - 1]
+    prove every reading in exchange.asked { before.level(reading.thing) < 30 } by {
+      reads_alike(session, at - 1, reading.thing)
+    }
+
     prove every reading in exchange.said { before.level(reading.thing) < 30 }
     mind.calm_links_warm_nothing(before, session.minds[at], thing, 30)
+    reads_alike(session, at - 1, thing)
     follow_back(session, at - 1, thing)
   }
 }
