@@ -6,7 +6,7 @@ You ate the office's prize cake. Mr Pell has a lie detector and thirteen harmles
     tmp/main            # a new Friday afternoon
     tmp/main --seed 3   # the same one each time
 
-Type one answer to a line, in ordinary English. `/mind` shows what makes you nervous, `/notes` shows what he suspects, `/help` gives advice, and `/quit` flees. With `--seed 3`, after a first answer of "Yes.":
+Type one answer to a line, in ordinary English. `/mind` shows what makes you nervous, `/notes` shows what he suspects, `/think` makes one link in silence, `/help` gives advice, and `/quit` flees. With `--seed 3`, after a first answer of "Yes.":
 
     --- Question 2 of 13 ---
     PELL: I see. Do you take MARMALADE in the mornings?
@@ -47,6 +47,17 @@ His cards, the leads to them, the usual suspects and his remarks still go by the
 
 The first four rows each give up to three suspects, ranked as his theory ranks them. The leaders are what he'd write if you left now, with the deed and then the motive under Crime. The number is the thing's highest suspicion, and "(pin)" outweighs any number. Twice has all that you've dragged in exactly twice, doubted or not, and Doubted has all that he doubts.
 
+## Your one thought
+Once in an interview, while a question waits, you can think of a thing without saying it. `/think a turnip` makes the link that answering "a turnip" would make. The command works in any case of letters, and the rest of the line is read as an answer is.
+
+    /think a turnip
+          (You think hard about TURNIP.)
+          (Your nerves spread to TURNIP 50.)
+
+The link is made at once, so `/mind` shows it, and your answer is read with it in place. The question still waits, and the needle isn't read. A thought drags nothing in, backs nothing up and gives him no lead. Only the needle can give it away, when one of you later says a word that it warmed.
+
+The thought is used up even if nothing spreads. A line that names no thing, or several, is refused, and costs you nothing. After the chart, `/think` just brings the offer again.
+
 ## How your words are read
 English is read by word lists, with no dictionary, and a thing keeps the kind that it was first clearly given. So:
 - "With a" or "in the" must come at a new word's first use. After "I play the theremin", it's an object for good, and "with a theremin" can't make it the implement.
@@ -70,17 +81,22 @@ No other words are merged, so a wardrobe isn't the cupboard.
 The numbers are those of the rules in NOTES.md.
 
 1. **He can't read your mind.** Each question, and his theory, is worked out from the transcript alone. The transcript has the line that was read as your answer, and the things in it come from that line and the earlier transcript. So two players with different secrets, the same answers and the same readings leave the same transcript. The build also refuses any call from the examiner's modules into the mind.
-2. **Every jump can be explained.** Every reading above zero has a chain of associations back to the secret, whose gaps account for the reading exactly. Each link is one that you came in with, or that an earlier answer made.
-3. **The past stays put.** An answer never changes an earlier reading, or the record of your mind that explains it.
-4. **The needle plays fair.** It's read at each stressed word and each thing that was found in your answer, before that answer's link is made. No chain is stronger than the reading, only the secret reads 100, and a new link calms nothing.
-5. **An answer adds one link, and changes no other.** It ties together the things that were found in the answer and the stressed word that read highest, with the gap that NOTES.md gives. Those things end up within that gap of each other.
-6. **He accuses you only of what jumped.** Each part of his theory is a reading of 30 or more in the transcript, and the most suspicious of its kind, counting only a doubted thing's first reading. A part is missing only if nothing is left that fits it, and any jump in an interview gives him a theory, whatever he doubts.
+2. **Every jump can be explained.** Every reading above zero has a chain of associations back to the secret, whose gaps account for the reading exactly. Each link is one that you came in with, or that an earlier answer or thought made.
+3. **The past stays put.** Neither an answer nor a thought changes an earlier reading, or the record of your mind that explains it.
+4. **The needle plays fair.** It's read at each stressed word and each thing that was found in your answer. His words are read before any thought at that question, and yours after it, but before that answer's link is made. No chain is stronger than the reading, only the secret reads 100, and a new link calms nothing.
+5. **An answer adds one link, and changes no other,** except that it may respell the things of your thought. It ties together the things that were found in the answer and the stressed word that read highest, with the gap that NOTES.md gives. Those things end up within that gap of each other.
+6. **He accuses you only of what jumped.** Each part of his theory is a reading of 30 or more in the transcript, and the most suspicious of its kind, counting only a doubted thing's first reading. A part is missing only if nothing is left that fits it, and any jump gets a finding in his report, whatever he doubts. If the jump came before you had a thought, his theory has at least one part.
 
 And of his doubts and his notebook:
 - He doubts just the things that meet one of the two rules above, going by the things that were found in your answers, and no later answer takes a doubt away. The lists for Twice and Doubted have just the things that they should.
 - He follows no lead of yours to a doubted thing, and picks none as one of yours for a line-up.
 - Once the needle has read the cake, or the real place, implement or witness, a jump at it counts toward his theory (rule 10). Other suspects may still outweigh it.
 - The leading suspects on a page are exactly the theory from the same transcript, and leaving gives him the very transcript that's worked out for the waiting question (rule 11). That `/notes` prints that page, and changes nothing, is only tested.
+
+And of your thought:
+- He never hears it (rule 13). No line that starts with `/` is taken as an answer, and a thought changes neither the transcript nor what he'd have if you left. Rule 1 holds whatever you think of.
+- An interview has one thought at most, and a thought links two things at most (rule 14).
+- It adds just the link that the same line would make as an answer. It's refused just when you've had one, or else when the line isn't found to name exactly one thing, and a refusal changes nothing.
 
 Also:
 - You're offered explanations unless the input has already ended. After that, the game takes requests until you leave, or the input can't be read (rule 9). That only `/quit` and the end of the input count as leaving is only tested.
@@ -97,9 +113,10 @@ The proofs end at the lines that are read and printed, and assume the standard l
 - That a word from the list changes nothing but the echo and quotations (rule 7). Generated games are played both ways, and compared.
 - That the words of an ending never deny his finding (rule 8), for each mix of deed, motive and right or wrong details.
 - Which lead he follows, which is compared with a plain model on generated interviews. Also which of your things he prefers for his line-ups, and which of two equally suspicious jumps he takes.
-- That the same answer to all thirteen questions is never the perfect crime (rule 12), on generated answers.
+- That the same answer to all thirteen questions is never the perfect crime (rule 12), on generated answers, and on a few with a thought at each question in turn.
+- That a thought's singular or plural is the same thing, and that it's never respelled as anything else. Also telling `/think` from other commands.
 - The rest of the notebook, the order of doubted things, and which of them he names after an answer and in the P.S. These are compared with a plain model on generated interviews.
 - Friday's memories, and that each ending can be reached.
 - That `main` asks all thirteen questions, and that the ending reports on that interview and judges that same theory by the same afternoon. Also reading a line, the commands, fleeing and the exit codes.
 - All that's printed. On generated interviews, the printed chains are read back and checked, the words in capitals are the ones that the needle reads, and the report accuses you of nothing that didn't jump.
-- That the built game finishes on invalid bytes, on answers of 20,000 words, on 20,000 doubted things and on a word of 200,000 letters. Memory was only measured by hand, at about 330 MB for thirteen answers of 20,000 words.
+- That the built game finishes on invalid bytes, on answers of 20,000 words, on 20,000 doubted things and on a word of 200,000 letters, whether said or thought. Memory was only measured by hand, at about 330 MB for thirteen answers of 20,000 words.
