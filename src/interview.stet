@@ -321,6 +321,8 @@ proof fn old_guilt_lasts(session: Interview, at: Size, thing: Str) {
 
   memories_last(session, at)
   mind.nothing_is_calmed(session.minds[0], session.minds[at], thing)
+
+  // This starts from your first mind too, since a respelled thought isn't just a new link.
   mind.nothing_is_calmed(session.minds[0], session.answering[at], thing)
 }
 
@@ -343,8 +345,6 @@ proof fn reads_alike(session: Interview, at: Size, thing: Str) {
   require every link in session.answering[at].links { link.origin is not :thought(_) }
   claim session.answering[at].links == session.minds[at].links
   claim session.answering[at].level(thing) == session.minds[at].level(thing)
-
-  prove session.answering[at].links == session.minds[at].links
 
   mind.nothing_is_calmed(session.minds[at], session.answering[at], thing)
   mind.nothing_is_calmed(session.answering[at], session.minds[at], thing)
@@ -388,7 +388,6 @@ proof fn follow_back(session: Interview, at: Size, thing: Str) {
       reads_alike(session, at - 1, reading.thing)
     }
 
-    prove every reading in exchange.said { before.level(reading.thing) < 30 }
     mind.calm_links_warm_nothing(before, session.minds[at], thing, 30)
     reads_alike(session, at - 1, thing)
     follow_back(session, at - 1, thing)

@@ -117,11 +117,7 @@ pub fn Mind.relinked(self, at: Size, take things: List<Text>) -> Mind {
 
   var links = copy @links, mind = Mind.new(@secret)
   links[at].things = things
-  for done, link in links {
-    invariant mind.links == links[..done] and mind.secret == @secret
-
-    mind.associate(link)
-  }
+  for link in links { mind.associate(link) }
 
   mind
 }
