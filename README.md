@@ -84,7 +84,7 @@ The numbers are those of the rules in NOTES.md.
 2. **Every jump can be explained.** Every reading above zero has a chain of associations back to the secret, whose gaps account for the reading exactly. Each link is one that you came in with, or that an earlier answer or thought made.
 3. **The past stays put.** Neither an answer nor a thought changes an earlier reading, or the record of your mind that explains it.
 4. **The needle plays fair.** It's read at each stressed word and each thing that was found in your answer. His words are read before any thought at that question, and yours after it, but before that answer's link is made. No chain is stronger than the reading, only the secret reads 100, and a new link calms nothing.
-5. **An answer adds one link, and changes no other,** except that it may respell the things of your thought. It ties together the things that were found in the answer and the stressed word that read highest, with the gap that NOTES.md gives. Those things end up within that gap of each other.
+5. **An answer adds one link, and changes no other,** except that a thing in your thought may become its singular or plural. It ties together the things that were found in the answer and the stressed word that read highest, with the gap that NOTES.md gives. Those things end up within that gap of each other.
 6. **He accuses you only of what jumped.** Each part of his theory is a reading of 30 or more in the transcript, and the most suspicious of its kind, counting only a doubted thing's first reading. A part is missing only if nothing is left that fits it, and any jump gets a finding in his report, whatever he doubts. If the jump came before you had a thought, his theory has at least one part.
 
 And of his doubts and his notebook:
@@ -114,7 +114,7 @@ The proofs end at the lines that are read and printed, and assume the standard l
 - That the words of an ending never deny his finding (rule 8), for each mix of deed, motive and right or wrong details.
 - Which lead he follows, which is compared with a plain model on generated interviews. Also which of your things he prefers for his line-ups, and which of two equally suspicious jumps he takes.
 - That the same answer to all thirteen questions is never the perfect crime (rule 12), on generated answers, and on a few with a thought at each question in turn.
-- That a thought's singular or plural is the same thing, and that it's never respelled as anything else. Also telling `/think` from other commands.
+- That the needle knows a thought's singular or plural for the same thing. Also telling `/think` from other commands.
 - The rest of the notebook, the order of doubted things, and which of them he names after an answer and in the P.S. These are compared with a plain model on generated interviews.
 - Friday's memories, and that each ending can be reached.
 - That `main` asks all thirteen questions, and that the ending reports on that interview and judges that same theory by the same afternoon. Also reading a line, the commands, fleeing and the exit codes.

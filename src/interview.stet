@@ -74,6 +74,16 @@ spec fn keeps_links(before: [Link], after: [Link]) -> Bool {
   }
 }
 
+// Each thing in each link is as it was, or has become its own singular or plural.
+spec fn keeps_things(before: [Link], after: [Link]) -> Bool {
+  every at, link in before {
+    every place, thing in link.things {
+      after.get(at)?.things.get(place) is some(now)
+        and (now == thing or words.is_form_of(now, thing))
+    }
+  }
+}
+
 spec fn ties_only(exchange: Exchange, before: Mind, after: Mind) -> Bool {
   before.links.is_prefix_of(after.links) and every at in before.links.size..after.links.size {
     every thing in after.links[at].things {
@@ -138,6 +148,7 @@ pub fn Interview.answer(edit self, answer: Str?) {
   claim @mind_now().secret == (old self).mind_now().secret
   claim @mind_now().links.size == (old self).mind_now().links.size + 1
   claim keeps_links((old self).mind_now().links, @mind_now().links)
+  claim keeps_things((old self).mind_now().links, @mind_now().links)
   claim @mind_now().links.last()
     == link_from(@transcript[old @transcript.size], old @transcript.size)
 
@@ -160,6 +171,7 @@ fn Interview.respell_thought(edit self, answer: Str) {
   claim @mind_now().secret == (old self).mind_now().secret
   claim @mind_now().links.size == (old self).mind_now().links.size
   claim keeps_links((old self).mind_now().links, @mind_now().links)
+  claim keeps_things((old self).mind_now().links, @mind_now().links)
 
   at = @mind_now().links.find_where(link => link.is_thought()) else return
   var heard = things_heard(@transcript)

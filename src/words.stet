@@ -27,7 +27,13 @@ pub fn mentions_in(answer: Str, heard: Set<Text>) -> List<Mention> {
 
 // The thing's singular or plural, if that has been heard and the thing itself hasn't.
 pub fn heard_form(thing: Str, heard: Set<Text>) -> Text {
+  claim result == thing or is_form_of(result, thing)
+
   number_forms(thing).first_where(form => heard.has(form)) else thing
+}
+
+pub spec fn is_form_of(word: Str, thing: Str) -> Bool {
+  any form in number_forms(thing) { form == word }
 }
 
 // Keyboards give several marks for one, and the letter "ŉ" has one built in.
