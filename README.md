@@ -78,31 +78,31 @@ These words are the same thing as their partner, on every Friday. They're printe
 No other words are merged, so a wardrobe isn't the cupboard.
 
 ## What's proved
-The numbers are those of the rules in NOTES.md.
+The numbers are those of the rules in NOTES.md. The proofs take the game's reading of English as given: which things a line names, what kind each is, and which words are singular and plural. That reading is only tested.
 
-1. **He can't read your mind.** Each question, and his theory, is worked out from the transcript alone. The transcript has the line that was read as your answer, and the things in it come from that line and the earlier transcript. So two players with different secrets, the same answers and the same readings leave the same transcript. The build also refuses any call from the examiner's modules into the mind.
+1. **He can't read your mind.** He works out each question, and his theory, from the transcript alone: his questions, your answers and the needle's readings. So two players with different secrets, the same answers and the same readings leave the same transcript. The build also refuses any call from the examiner's modules into the mind.
 2. **Every jump can be explained.** Every reading above zero has a chain of associations back to the secret, whose gaps account for the reading exactly. Each link is one that you came in with, or that an earlier answer or thought made.
 3. **The past stays put.** Neither an answer nor a thought changes an earlier reading, or the record of your mind that explains it.
-4. **The needle plays fair.** It's read at each stressed word and each thing that was found in your answer. His words are read before any thought at that question, and yours after it, but before that answer's link is made. No chain is stronger than the reading, only the secret reads 100, and a new link calms nothing.
-5. **An answer adds one link, and changes no other,** except that a thing in your thought may become its singular or plural. It ties together the things that were found in the answer and the stressed word that read highest, with the gap that NOTES.md gives. Those things end up within that gap of each other.
-6. **He accuses you only of what jumped.** Each part of his theory is a reading of 30 or more in the transcript, and the most suspicious of its kind, counting only a doubted thing's first reading. A part is missing only if nothing is left that fits it, and any jump gets a finding in his report, whatever he doubts. If the jump came before you had a thought, his theory has at least one part.
+4. **The needle plays fair.** It's read at each stressed word and each thing in your answer. At each question his words are read first. Then comes any thought, then your words are read, and then your answer's link is made. No chain is stronger than the reading, only the secret reads 100, and a new link calms nothing.
+5. **An answer adds one link, and changes no other,** except that a thing in your thought may become its singular or plural. The new link ties together the things in the answer and the stressed word that read highest, with the gap that NOTES.md gives. Those things end up within that gap of each other.
+6. **He accuses you only of what jumped.** Each part of his theory rests on a reading of 30 or more. It's the most suspicious one left that fits that part, and a doubted thing counts only by its first reading. A part is missing only if nothing fits it. Any jump gets a finding in his report. If the needle jumped before you had a thought, his theory has at least one part. Otherwise he may find only that you "did something".
 
 And of his doubts and his notebook:
-- He doubts just the things that meet one of the two rules above, going by the things that were found in your answers, and no later answer takes a doubt away. The lists for Twice and Doubted have just the things that they should.
+- He doubts just the things that are rehearsed or invented, as described above, and no later answer takes a doubt away. He also knows just which things you've dragged in twice. That the rows Twice and Doubted show these is only tested.
 - He follows no lead of yours to a doubted thing, and picks none as one of yours for a line-up.
 - Once the needle has read the cake, or the real place, implement or witness, a jump at it counts toward his theory (rule 10). Other suspects may still outweigh it.
-- The leading suspects on a page are exactly the theory from the same transcript, and leaving gives him the very transcript that's worked out for the waiting question (rule 11). That `/notes` prints that page, and changes nothing, is only tested.
+- The leading suspects on the notebook's page are exactly the theory that he'd form if you left then (rule 11). That `/notes` prints that page, and changes nothing, is only tested.
 
 And of your thought:
 - He never hears it (rule 13). No line that starts with `/` is taken as an answer, and a thought changes neither the transcript nor what he'd have if you left. Rule 1 holds whatever you think of.
 - An interview has one thought at most, and a thought links two things at most (rule 14).
-- It adds just the link that the same line would make as an answer. It's refused just when you've had one, or else when the line isn't found to name exactly one thing, and a refusal changes nothing.
+- It adds just the link that the same line would make as an answer. It's refused just when you've had your thought, or the line doesn't name exactly one thing. A refusal changes nothing.
 
 Also:
 - You're offered explanations unless the input has already ended. After that, the game takes requests until you leave, or the input can't be read (rule 9). That only `/quit` and the end of the input count as leaving is only tested.
 - If he has the cake, the gateau or the sponge as the deed or the motive, the ending doesn't open with "The cake is never mentioned" or "Not a word of it is true". The rest of rule 8 is only tested.
 - He has a question for each of thirteen turns and no more, and repeats no topic in the first ten.
-- When he picks things of yours for a line-up, they're ones that his theory counts as that kind of thing.
+- A thing of yours that he picks for a line-up is of that line-up's kind at the time. That it keeps its kind until he writes his theory is only tested.
 - Unless you flee, the verdict follows from the theory and the afternoon as described above.
 - A game never panics, whatever is typed. Taking an answer, choosing a question and forming the theory always finish. That doesn't limit their time or memory.
 
