@@ -24,3 +24,25 @@ Each of these slips, made in a scratch copy, left all 153 claims proved. The com
 - The notebook's Twice row shows the doubted things.
 - A thing takes its latest kind, so his theory can count one from a line-up as something else.
 - "Cake" counts as a plural of "box", so an answer could turn a thought of one into the other.
+
+## 2027-01-07, a second look (49ceabf)
+**No bug found.** The code is the same as in the review above.
+
+### What I tried, on the built game
+- 3,000 random games against a build from before `/think` (eb4c68b). Only the help's new line differed. All 38 given cases match too, with that line allowed for in the older ones.
+- The same games with a command or a refused thought put in, which changed nothing later. Then with a thought, and with the words varied by case, possessive, plural, composed accent and listed partner. The readings and endings stayed the same.
+- 3,000 games of one repeated answer, made mostly of the mind's own words, with a thought aimed at the line-ups. None was the perfect crime.
+- Seeds 0 to 9,999, which give all 192 Fridays. Twenty unseeded games replayed exactly from the seed that they printed.
+- About 110 answers, mostly everyday ones, with adjectives, possessives, numbers, dashes, names and irregular plurals.
+- The game's own output as its input, three deep, and the project's documents as answers.
+- Live play through pipes, non-blocking input, a letter split across two writes, stopping and resuming, a byte order mark, UTF-16 and closed input.
+- A 5 MB answer, 200,000 apostrophes, 100,000 titles, twelve answers of 20,000 names, and a thought respelled after 220,000 things. The worst took about 2 s and 360 MB.
+
+### For the owner to decide
+All of these come from reading English by word lists, which is settled, so I don't call them bugs. But each can cost a player a decoy, and README.md's limits don't cover the first four. Use `--seed 3`, answer "Yes.", type the line, and then `/quit`.
+
+1. **A word between "in the" or "with a" and its noun can lose the kind.** "I sat in the old gazebo." puts the crime "somewhere about the GAZEBO". With "abandoned" or "lovely" for "old", he has no place, and the motive is 'GAZEBO'. "With a borrowed theremin." likewise gives no implement, where "With a new theremin." does. The player has done as README.md says, and NOTES.md calls such words ignored. Should they be passed over, as "old" is?
+2. **A capital after a dash or a one-character ellipsis makes a person.** "Hmm… Certainly not." gives "while CERTAINLY kept watch", but "Hmm... Certainly not." names nothing. "Well - Absolutely not." does the same with ABSOLUTELY. Should those marks start a new sentence?
+3. **A person can become a place, for good.** "I sat in Hortense's gazebo." and "At 5 Hortense came." both give "somewhere about HORTENSE". With "At five", she keeps watch. Should a possessive or a number in digits stop "in" and "at" from applying to the name?
+4. **Most adjectives are things.** NOTES.md says that an adjective is a thing only after a title, but that holds just for a short list. `/think a red turnip` works, while `/think a yellow turnip` gets "Think of just one thing", and the answer "a yellow turnip" spreads your nerves to YELLOW. Should the list grow, or the note mention it?
+5. **The known gap for small talk can earn a lasting doubt.** Answer "A llama." at question 2, and he asks about it. "With a saw.", "Will did it." or "My watch." then gets "And nothing to say about it. Invented, I think.", while "Yup." backs the llama up. Is that an acceptable price?
