@@ -996,3 +996,49 @@ test "a thought does to your nerves just what the same answer would" (
     }
   })
 }
+
+test "a command that's pasted with invisible characters is still a command" with scenarios {
+  with_game(() => {
+    questions: List<Str> = [
+      "Yes.",
+      "\u{A0}/think a turnip",
+      "\u{200B}/notes\u{A0}",
+      "No.",
+      "\u{FEFF} /quit\u{200B}",
+    ]
+    output = played(questions + ["\u{3000}3\u{2060}", "\u{202A}/quit\u{A0}", "1"], seed: 3)
+    expected = """
+      YOU:  /think a turnip
+            (You think hard about TURNIP.)
+            (Your nerves spread to TURNIP 50.)
+      YOU:  /notes
+            (You read his notebook, upside down.)
+      """
+    expect output.contains(expected) and output.contains("He said TOAST, and the needle read 22.")
+    expect output
+      == played(["Yes.", "/think a turnip", "/notes", "No.", "/quit", "3", "/quit"], seed: 3)
+  })
+}
+
+test "a no-break space can follow /think, and a line of invisible characters is silence"
+    with scenarios {
+  with_game(() => {
+    start: List<Str> = ["\u{FEFF}Yes.", "/think\u{A0}the shed", "\u{A0}\u{200B}"]
+    output = played(start + ["\u{200E}\u{2003}Only in the shed.\u{A0}", "/quit", "/quit"], seed: 5)
+    expected = """
+      YOU:  /think\u{A0}the shed
+            (You think hard about SHED.)
+            (Your nerves spread to SHED 50.)
+      YOU:  ...
+            (You named nothing, so your nerves have nowhere to go.)
+
+      --- Question 3 of 13 ---
+      PELL: Subject says nothing. Speaking of marmalade. How do you like your TOAST?
+            TOAST       [====/................]  22  twitches
+            (Toast is where marmalade is supposed to go.)
+      YOU:  Only in the shed.
+            SHED        [==========/..........]  50  JUMPS
+      """
+    expect output.contains(expected) and output.contains("own words: \"Only in the shed.\"\n")
+  })
+}
