@@ -2,6 +2,7 @@
 import cli
 import io
 import printf
+import unicode
 import ./debrief
 import ./ending
 import ./interview { Interview }
@@ -23,9 +24,13 @@ type Reply = line(Text) | left(Exit)
 // He hears the line that was just typed, or nothing if you left. A command is never an answer.
 claim before Interview.answer(_, answer) {
   last read_reply returned reply and match reply {
-    :line(text) => answer == text and not text.starts_with("/")
+    :line(text) => answer == text and first_visible(text) != '/'
     :left(_) => answer is none
   }
+}
+
+spec fn first_visible(text: Str) -> Char? {
+  text.char_list().first_where(c => not c.is_space() and unicode.category(c) is not :format)
 }
 
 // The question on the screen is the one that he chose.

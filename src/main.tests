@@ -1,6 +1,6 @@
 // These tests run the real main on a simulated machine.
 import server/scenarios { becomes_true, run_command, start_command }
-import ./players { Answers, Turn, Twin, Word, sat_through, typed }
+import ./players { Answer, Answers, Turn, Twin, Word, chars_of, sat_through, typed }
 import ./report
 import ./theory
 
@@ -1040,5 +1040,55 @@ test "a no-break space can follow /think, and a line of invisible characters is 
             SHED        [==========/..........]  50  JUMPS
       """
     expect output.contains(expected) and output.contains("own words: \"Only in the shed.\"\n")
+  })
+}
+
+// All that Unicode counts as white space or format, and that a line can hold.
+const invisibles = (chars_of("White_Space") + chars_of("Cf")).filter(c => c != '\n')
+
+test "every invisible character is dropped from a line's ends, and can follow /think"
+    with scenarios {
+  with_game(() => {
+    c = each(invisibles)
+    lines = [
+      "Yes.", "/notes", "/think a turnip", "", "A turnip.", "/quit", "2", "all", "/quit", "1",
+    ]
+    plain = played(lines)
+    expect played(lines.map(line => "{c}{line}{c}").map(line => line[..])) == plain
+
+    // Inside a line it's echoed, if that's safe.
+    echo = "/think{if c.is_unsafe_to_print() { '\u{FFFD}' } else { c }}a turnip"
+    expect played(lines[..2] + ["/think{c}a turnip"] + lines[3..])
+      == plain.replace("/think a turnip", echo)
+  })
+}
+
+type Invisible = Int where 0 <= it < invisibles.size
+type Padding = List<Invisible> where it.size <= 4
+type Move = say(Answer) | think(Word) | ask(Turn) | all | notes | mind | quit | other(Line)
+
+fn Move.line(self) -> Text {
+  match self {
+    :say(answer) => typed(answer)
+    :think(word) => "/think {word.name}"
+    :ask(at) => "{at + 1}"
+    :all => "all"
+    :notes => "/notes"
+    :mind => "/mind"
+    :quit => "/quit"
+    :other(line) => line
+  }
+}
+
+fn spelled(padding: Padding) -> Text { padding.map(at => "{invisibles[at]}").join("") }
+
+test "any mix of invisible characters at the ends of any lines changes nothing" (
+  seed: Int,
+  moves: List<(Padding, Move, Padding)>,
+) with scenarios {
+  with_game(() => {
+    plain = moves.map(((_, move, _)) => move.line())
+    padded = moves.map(((start, move, end)) => spelled(start) + move.line() + spelled(end))
+    expect played(padded.map(line => line[..]), seed) == played(plain.map(line => line[..]), seed)
   })
 }

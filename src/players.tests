@@ -1,4 +1,5 @@
 // Generated players, for the tests that try whole interviews.
+import unicode
 import ./interview { Interview }
 import ./memories { Afternoon }
 import ./transcript { Exchange }
@@ -84,4 +85,15 @@ pub table Twin | other: Str  | usual: Str {
   closet       | "closet"    | "cupboard"
   rooftop      | "rooftop"   | "roof"
   caretaker    | "caretaker" | "janitor"
+}
+
+// Every character that has a Unicode property.
+pub fn chars_of(property: Str) -> List<Char> {
+  ranges = unicode.property_ranges(property) else panic("it's a property")
+  var chars = List<Char>()
+  for range in ranges.chunks(2) {
+    for code in range[0]..=range[1] { chars.push(Char.of(u32(code)) else panic("it's a Char")) }
+  }
+
+  chars
 }

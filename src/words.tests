@@ -1,4 +1,4 @@
-import ./players { Twin }
+import ./players { Twin, chars_of }
 
 fn things(answer: Str) -> Text {
   mentions_in(answer, Set()).map(mention => mention.thing).join(" ")
@@ -183,17 +183,6 @@ test "case is ignored in other languages too" {
 
   // The small İ is an i and a dot, and that dot belongs after the mark below it.
   expect things("İ\u{32C}") == things(things("İ\u{32C}"))
-}
-
-// Every character that has a Unicode property.
-fn chars_of(property: Str) -> List<Char> {
-  ranges = unicode.property_ranges(property) else panic("it's a property")
-  var chars = List<Char>()
-  for range in ranges.chunks(2) {
-    for code in range[0]..=range[1] { chars.push(Char.of(u32(code)) else panic("it's a Char")) }
-  }
-
-  chars
 }
 
 test "a thing is the same in the capitals that he prints, whatever its letters" {
