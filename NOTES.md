@@ -18,6 +18,8 @@
 12. The same answer to all thirteen questions is never the perfect crime.
 13. He never hears a thought. Only the needle can give it away.
 14. An interview has one thought at most, and a thought links two things at most.
+15. A line whose first visible character is `/` is never an answer, whatever white space or format characters come before it.
+16. Those characters at the ends of a line change nothing at all.
 
 ## Other rules
 - The cake reads 100, and each link takes its gap off that. A reading of 30 or more is a jump.
@@ -28,7 +30,8 @@
 - Spreading nervousness doesn't calm its source. An answer makes more things nervous, and the guilty ones stay as they were.
 - He doesn't know what is missing. The cake is one harmless topic among the others on his list.
 - An answer's link has a gap of 8 for up to five things, counting the question's word. Each further thing adds 4, up to 40. If he stressed several words, the answer links to the one that read highest, or the first of equals.
-- `/think` is followed by a space, a tab or nothing, so `/thinking` is an unknown command. Having had your thought is the first reason to refuse it.
+- The characters of rules 15 and 16 are all of Unicode's white space and its category Cf. Inside a line they part words and are echoed, as U+FFFD if they're unsafe to print.
+- `/think` is followed by one of those characters or by nothing, so `/thinking` is an unknown command. Having had your thought is the first reason to refuse it.
 - A thought's link is an answer's, so it can warm his word too. His word keeps the reading that it had when he asked, in the chart, the notebook and the explanations, but reads higher if your answer then names it.
 - "Your nerves spread" after an answer names only what that answer warmed, and not what your thought already had.
 - Thinking of the word that the link would go to ties it to nothing, and uses up the thought.
@@ -46,7 +49,7 @@
 - An empty row of the notebook has "-". Rows are indented six spaces, and wrap at 78 columns, under their first thing.
 - In his doubts, the P.S., Twice and Doubted, things are in capitals, without "the" or quotes, in the order that you first dragged them in.
 - Accusing you of eating the gateau or the sponge counts as naming the cake. If one of them is only his motive, the verdict and the score don't count it, but GOT AWAY WITH IT and THE PERFECT CRIME say that he had the cake under his nose. A word that's only in his quotation of your answer, or in his P.S., counts for neither.
-- A blank line is a silent answer. A line that starts with `/` is never an answer, and during the questions an unknown command shows the help.
+- A blank line is a silent answer. During the questions, an unknown command shows the help.
 - `/quit`, or the end of the input, is fleeing. He still writes up what he has seen, including the reading at the question that you left. If the input ended during the questions, there's no offer to explain, and the chart is followed by the seed.
 - A last line with no newline is a line like any other, and the input ends at the prompt after it. So if that line was the last answer or `/quit`, the offer is still shown.
 - After the chart, a question's number or `all` is explained, and another number gets "There was no question". Any other line but `/notes` or `/quit` just brings the offer again, even a blank one, `/think` or another command, or a number too large for 64 bits.

@@ -40,9 +40,18 @@ fn show(lines: [Text]) {
   for line in lines { Console.print(line) }
 }
 
+// Pasted text often has these, such as a no-break space or a direction mark.
+fn is_invisible(c: Char) -> Bool { c.is_space() or unicode.category(c) is :format }
+
+fn without_invisible_ends(line: Str) -> Str {
+  claim result.starts_with("/") == (first_visible(result) == '/')
+
+  unicode.trim_where(line, c => is_invisible(c))
+}
+
 fn read_reply(edit input: io.Reader) -> Reply {
   line = input.read_line() else return :left(:end_of_input)
-  reply = line.utf8_lossy().trim()
+  reply = without_invisible_ends(line.utf8_lossy())
 
   // A terminal has shown the line already.
   if not Terminal.is_terminal(:input) {
@@ -59,8 +68,8 @@ fn read_reply(edit input: io.Reader) -> Reply {
 
 // What follows /think, or none if that isn't the line's first word.
 fn thought_in(line: Str) -> Str? {
-  command = try line.words().first()
-  if command.lower_ascii() == "/think" { line.strip_prefix(command) } else { none }
+  (command, rest) = unicode.split_prefix_where(line, c => not is_invisible(c))
+  if command.lower_ascii() == "/think" { rest } else { none }
 }
 
 // Deals with commands until the player answers, or leaves.

@@ -323,7 +323,8 @@ test "after the chart, every line is heard until /quit or the end of the input" 
 
     questions: List<Str> = each(List.filled(13, "No."), ["No.", "/quit"])
     output = played(questions + lines.map(line => line[..]))
-    heard = lines.find_where(line => line.trim().lower_ascii() == "/quit") else lines.size
+    bare = lines.map(line => unicode.trim_where(line, c => invisibles.has(c)).lower_ascii())
+    heard = bare.find("/quit") else lines.size
     expect output.lines().count(line => line == offer) == heard + 1
     expect output.ends_with("--seed 1.\n")
   })
