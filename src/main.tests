@@ -1093,3 +1093,32 @@ test "any mix of invisible characters at the ends of any lines changes nothing" 
     expect played(padded.map(line => line[..]), seed) == played(plain.map(line => line[..]), seed)
   })
 }
+
+test "an abandoned gazebo is a place, and a borrowed theremin an implement" with scenarios {
+  with_game(() => {
+    start: List<Str> = [
+      "Yes.",
+      "I sat in the abandoned gazebo.",
+      "Only with a really lovely borrowed theremin.",
+      "Like a turnip.",
+    ]
+    output = played(start + List.filled(9, "No.") + ["/notes", "/quit"], seed: 3)
+    expected = """
+            Crime:      CAKE (pin), ICING 88, RIBBON 86
+            Place:      ROOF 66, GAZEBO 54
+            Implement:  TROWEL 60, THEREMIN 42
+      """
+    expect output.contains("Have you ever left the GAZEBO in a hurry?")
+    expect output.contains("ROOF, GAZEBO. Been") and output.contains("TROWEL, THEREMIN. Are")
+    expect output.contains(expected)
+  })
+}
+
+test "an adverb after the gazebo leaves it the place" with scenarios {
+  with_game(() => {
+    output = unwrapped(played(["Yes.", "I sat in the gazebo quietly munching.", "/notes"], seed: 4))
+    expect output.contains("(Your nerves spread to GAZEBO 50, MUNCHING 50.)")
+    expect output.contains("Crime: MARMALADE 58 Place: GAZEBO 50 Implement: -")
+    expect output.contains("somewhere about the GAZEBO, acting alone.")
+  })
+}
