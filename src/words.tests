@@ -100,6 +100,48 @@ test "the words before an unknown thing say what it is" {
   expect kinds("I SAID WOBBLE") == "wobble:stray"
 }
 
+type Stem = Text where it.size >= 2 and it.bytes.all(byte => byte is 'a'..='z')
+type Describer = old | really | lovely | abandoned | adverb(Stem) | participle(Stem)
+
+// A made-up word starts with a z, so that it's on no list.
+fn Describer.word(self) -> Text {
+  match self {
+    :old => "old"
+    :really => "really"
+    :lovely => "lovely"
+    :abandoned => "abandoned"
+    :adverb(stem) => "z{stem}ly"
+    :participle(stem) => "z{stem}ed"
+  }
+}
+
+test "ignored words between an article and its thing change nothing" (between: List<Describer>) {
+  described = between.map(describer => describer.word()).join(" ")
+  for (lead_in, kind) in [("I sat in", "place"), ("with", "tool"), ("I like", "object")] {
+    for article in "a an the my his her our their your some".words() {
+      answer = "{lead_in} {article} {described}"
+      expect kinds("{answer} gazebo") == "gazebo:{kind}"
+      expect kinds(unicode.upper("{answer} gazebo")) == "gazebo:{kind}"
+      expect kinds("{answer} enormous gazebo") == "enormous:stray gazebo:{kind}"
+      expect kinds("{answer} llama munching") == "llama:person munching:stray"
+    }
+  }
+}
+
+test "anywhere else, a word in -ly or -ed ends a phrase as small talk does" {
+  word = each("quietly", "abandoned", "quite")
+  expect kinds("in the gazebo {word} munching") == "gazebo:place munching:stray"
+  expect kinds("in the shed {word} munching") == "shed:place munching:stray"
+  expect kinds("in {word} Ipswich") == "ipswich:person"
+  expect kinds("in {word} the gazebo") == "gazebo:object"
+}
+
+test "small talk and names after an article aren't passed over, whatever they end in" {
+  expect kinds("in the {each("actually", "only", "used")} gazebo") == "gazebo:stray"
+  expect things("in the Ethelred gazebo") == "ethelred gazebo"
+  expect mentions_in("the ahmed gazebo", Set.of(["ahmed"]))[0].thing == "ahmed"
+}
+
 test "a title is no one" {
   expect kinds(each("I was with Mr Higgins.", "I was with Mr. Higgins.")) == "higgins:person"
 }
