@@ -26,6 +26,7 @@
 - The needle is read at the words that the examiner stresses, in capitals, and at each thing in your answer. An answer is read before its own link is made, but after a thought's.
 - English is read by word lists, with no dictionary. README.md gives the limits of that.
 - A thing is one word. Case, possessives and simple plurals are ignored, and so are numbers, emoji, titles such as Mr, small talk, and most words that end in -ly or -ed, unless they came up earlier as names. An adjective is a thing only once it has followed a title, as in "Mr Brown". "Not the cake" still mentions the cake, and so does "cake'n'custard".
+- Between a word such as "a", "the" or "my" and the first thing after it, words that are ignored for ending in -ly or -ed are passed over, as "old" is. Anywhere else they end the phrase, as small talk always does, even "actually" or "used".
 - An answer links to the question's word too, so "My aunt loves it" ties the aunt to whatever he asked about.
 - Spreading nervousness doesn't calm its source. An answer makes more things nervous, and the guilty ones stay as they were.
 - He doesn't know what is missing. The cake is one harmless topic among the others on his list.

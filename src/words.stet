@@ -80,6 +80,9 @@ fn clause_mentions(clause: Str, heard: Set<Text>) -> List<Mention> {
     if lexicon.is_adjective(word) and not is_surname and not heard.has(word) { continue }
     known = known_thing(word)
     if known is none and names_nothing(word, is_name, heard) {
+      // "The abandoned gazebo" is read as "the old gazebo" is.
+      is_before_noun = hint.has_article and not is_after_guess
+      if is_before_noun and is_verb_or_adverb(word) and not lexicon.is_filler(word) { continue }
       hint = (if is_after_guess { Hint {} } else { hint }).after(word)
       is_after_guess = false
       continue
@@ -154,11 +157,14 @@ fn known_thing(word: Str) -> Mention? {
 fn names_nothing(word: Str, is_name: Bool, heard: Set<Text>) -> Bool {
   if lexicon.is_filler(word) or (word.size == 1 and word.is_ascii()) { return true }
   if is_name { return false }
-  is_verb_or_adverb = word.size > 4 and (word.ends_with("ly") or word.ends_with("ed"))
-  is_doubtful = is_verb_or_adverb or lexicon.is_filler(without_s(word) else word)
+  is_doubtful = is_verb_or_adverb(word) or lexicon.is_filler(without_s(word) else word)
 
   // Once "Ahmed" has been a name, it's still one at the start of a sentence.
   is_doubtful and not number_forms(word).any(form => heard.has(form))
+}
+
+fn is_verb_or_adverb(word: Str) -> Bool {
+  word.size > 4 and (word.ends_with("ly") or word.ends_with("ed"))
 }
 
 // The word itself, and then what its singular or its plural might be.
