@@ -1122,3 +1122,27 @@ test "an adverb after the gazebo leaves it the place" with scenarios {
     expect output.contains("somewhere about the GAZEBO, acting alone.")
   })
 }
+
+test "mr brown is the accomplice, and the mrs is no one" with scenarios {
+  with_game(() => {
+    replies = ["Yes.", "i was with mr brown", "ASK MRS. HIGGINS.", "the mrs loves it", "/notes"]
+    output = played(replies, seed: 3)
+    expect output.contains("Would you describe BROWN as punctual?")
+    expect output.contains("YOU:  ASK MRS. HIGGINS.\n      (Your nerves spread to HIGGINS 42.)\n")
+    expect output.contains("YOU:  the mrs loves it\n\n")
+    expect output.contains("Accomplice: BROWN 50\n") and output.contains("while BROWN kept watch.")
+  })
+}
+
+test "MR. HIGGINS keeps watch" with scenarios {
+  with_game(() => {
+    expect unwrapped(played(["Yes.", "MR. HIGGINS"], seed: 3)).contains("while HIGGINS kept watch.")
+  })
+}
+
+test "a word that only ends like a title ends its sentence" with scenarios {
+  with_game(() => {
+    output = played(["Yes.", "Only at ATMs. Certainly not."], seed: 3)
+    expect output.contains("(Your nerves spread to ATMS 50.)")
+  })
+}
