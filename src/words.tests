@@ -8,6 +8,11 @@ fn kinds(answer: Str) -> Text {
   mentions_in(answer, Set()).map(each => "{each.thing}:{each.sense.kind.name}").join(" ")
 }
 
+fn capitalized(word: Str) -> Text {
+  first = word.first_chars(1)
+  unicode.upper(first) + word[first.size..]
+}
+
 test "small talk mentions nothing" {
   expect things(each("", " ", "No.", "Yes, I really don't think so!", "I’ve no idea", "42 ''"))
     == ""
@@ -60,8 +65,8 @@ test "a word from the list is read as its partner, however it's written and wher
   for frame in ["_", "_s", "_'s", "_s’", "l'_'n'jam", "with Mr _", "in my wobble _ wombat"] {
     expected = mentions_in(frame.replace("_", twin.usual), Set())
     expect expected.any(mention => mention.thing == twin.usual)
-    capitalized = twin.other[..1].upper_ascii() + twin.other[1..]
-    for word in [twin.other, capitalized, unicode.upper(twin.other), unicode.nfd(twin.other)] {
+    other = twin.other
+    for word in [other, capitalized(other), unicode.upper(other), unicode.nfd(other)] {
       expect mentions_in(frame.replace("_", word), Set()) == expected
     }
   }
@@ -162,6 +167,56 @@ test "a title makes a name of an adjective, and it stays one" {
     == "wombat:object brown:person white:person"
   expect mentions_in("Brown did it.", Set.of(["brown"])).map(mention => mention.thing) == ["brown"]
   expect things("I miss brown bread") == "bread"
+}
+
+const any_mr = "mr mR Mr MR ms mS Ms MS mrs mrS mRs mRS Mrs MrS MRs MRS"
+
+test "after Mr, Mrs or Ms, a name is a person however either is typed" (stem: Stem) {
+  for name in ["z{stem}n", "brown", "higgins", "o'brien", "émile", "ted", "kelly"] {
+    for title in any_mr.words() {
+      for frame in ["_ #", "_. #", "_.#", "no, i met at _. #'s", "I said '_. #'", "_ and _. #"] {
+        for typed in [name, unicode.upper(name), capitalized(name)] {
+          expect kinds(frame.replace("_", title).replace("#", typed)) == "{name}:person"
+        }
+      }
+    }
+  }
+}
+
+test "after Mr, Mrs or Ms, a word that would be ignored still needs its capital" {
+  title = each(any_mr.words().list())
+  for stop in ["", "."] {
+    for word in ["loves", "ahmed", "honestly"] {
+      expect things("the {title}{stop} {word} it, THE {title}{stop} {unicode.upper(word)} IT") == ""
+      expect kinds("{title}{stop} {capitalized(word)}") == "{word}:person"
+    }
+
+    expect things("{title}{stop} will, {title}{stop} Will, {title}{stop} X") == ""
+    expect mentions_in("{title}{stop} ahmed", Set.of(["ahmed"])) == mentions_in("Mr Ahmed", Set())
+  }
+}
+
+test "a title reaches only the next word, and leaves a known thing as it is" {
+  expect kinds("mr brown munching, mrs cake") == "brown:person munching:stray cake:object"
+  expect kinds(each("the mrs's wombat", "mrs, wombat", "mrs.. wombat", "mrs . wombat"))
+    == "wombat:stray"
+}
+
+test "after any other title, a name needs its capital, and only Dr takes a stop" {
+  title = each("dr", "madam", "miss", "mister", "sir")
+  for typed in [title, unicode.upper(title), capitalized(title)] {
+    expect things("{typed} brown, {typed} BROWN") == ""
+    expect kinds("{typed} Brown, {typed} higgins") == "brown:person higgins:stray"
+    expect things("{typed}. Brown") == if typed == "Dr" { "brown" } else { "" }
+  }
+}
+
+test "a stop ends a sentence after any word that only ends like a title" (stem: Stem) {
+  for title in "{any_mr} Dr".words() {
+    for start in [stem, stem.upper_ascii(), "é", "o'"] {
+      expect kinds("{start}{title}. Certainly not.") == kinds("{start}{title}")
+    }
+  }
 }
 
 test "a noun that ends like a verb or an adverb is still a thing" {
