@@ -25,7 +25,9 @@
 - The cake reads 100, and each link takes its gap off that. A reading of 30 or more is a jump.
 - The needle is read at the words that the examiner stresses, in capitals, and at each thing in your answer. An answer is read before its own link is made, but after a thought's.
 - English is read by word lists, with no dictionary. README.md gives the limits of that.
-- A thing is one word. Case, possessives and simple plurals are ignored, and so are numbers, emoji, titles such as Mr, small talk, and most words that end in -ly or -ed, unless they came up earlier as names. An adjective is a thing only once it has followed a title, as in "Mr Brown". "Not the cake" still mentions the cake, and so does "cake'n'custard".
+- A thing is one word. Case, possessives and simple plurals are ignored, and so are numbers, emoji, titles such as Mr, small talk, and most words that end in -ly or -ed, unless they came up earlier as names. A short list of common adjectives is ignored too, until one has followed a title, as in "Mr Brown". Any other adjective is a thing. "Not the cake" still mentions the cake, and so does "cake'n'custard".
+- After the word Mr, Mrs or Ms, in any case of letters and with or without a stop, the next word is read as it is in "Mr Brown", whatever its own case. But a word that would be ignored as small talk, or for ending in -ly or -ed, still needs its capital, and capitals throughout don't count as one. So "the mrs loves it" and "MR AHMED" name nothing.
+- A stop ends a sentence unless it comes straight after one of those three words, or "Dr". So it does after "jams" and "ATMs".
 - Between a word such as "a", "the" or "my" and the first thing after it, words that are ignored for ending in -ly or -ed are passed over, as "old" is. Anywhere else they end the phrase, as small talk always does, even "actually" or "used".
 - An answer links to the question's word too, so "My aunt loves it" ties the aunt to whatever he asked about.
 - Spreading nervousness doesn't calm its source. An answer makes more things nervous, and the guilty ones stay as they were.

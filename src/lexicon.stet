@@ -29,6 +29,9 @@ pub fn is_adjective(word: Str) -> Bool { adjectives.has(word) }
 
 pub fn is_title(word: Str) -> Bool { title_words.words().has(word) }
 
+// The other titles are ordinary words too, as in "I miss brown bread".
+pub fn is_sure_title(word: Str) -> Bool { word is "mr" | "mrs" | "ms" }
+
 const senses = all_senses()
 const adjectives = Set.of(adjective_words.words().map(word => "{word}"))
 const fillers = Set.of("{filler_words} {number_words} {title_words}".words().map(word => "{word}"))

@@ -42,9 +42,25 @@ fn with_plain_apostrophes(text: Str) -> Text {
 }
 
 // The stop in "Mr. Higgins" ends no sentence.
-fn without_title_stops(take text: Text) -> Text {
-  for title in ["Mr", "Mrs", "Ms", "Dr"] { text = text.replace("{title}.", "{title} ") }
-  text
+fn without_title_stops(text: Str) -> Text {
+  var tidy = ""
+  parts = text.split('.').list()
+  for at, part in parts {
+    if at > 0 {
+      tidy.push(if ends_in_short_title(parts[at - 1]) { ' ' } else { '.' })
+    }
+
+    tidy.add(part)
+  }
+
+  tidy
+}
+
+// The title has to be a whole word, so "jams" and "ATMs" don't count.
+fn ends_in_short_title(text: Str) -> Bool {
+  (_, run) = unicode.split_suffix_where(text, c => is_in_word(c))
+  word = words_of(run).last() else return false
+  run.ends_with(word) and (lexicon.is_sure_title(word.lower_ascii()) or word == "Dr")
 }
 
 // The small words before an unknown one hint at what it is: "in the gazebo" is a place.
@@ -73,10 +89,14 @@ fn clause_mentions(clause: Str, heard: Set<Text>) -> List<Mention> {
   words = words_of(clause)
   for at, typed in words {
     word = without_suffix(without_case(typed))
-    is_name = at > 0 and is_capitalized(typed)
+    before = if at > 0 { words[at - 1].lower_ascii() } else { "" }
+
+    // "mr brown" needs no capital, but "the mrs loves it" names no one.
+    is_titled = lexicon.is_sure_title(before) and not names_nothing(word, is_name: false, heard)
+    is_name = is_titled or (at > 0 and is_capitalized(typed))
 
     // An adjective is no thing, unless it's someone's name, as in "Mr Brown".
-    is_surname = is_name and lexicon.is_title(words[at - 1].lower_ascii())
+    is_surname = is_name and lexicon.is_title(before)
     if lexicon.is_adjective(word) and not is_surname and not heard.has(word) { continue }
     known = known_thing(word)
     if known is none and names_nothing(word, is_name, heard) {
