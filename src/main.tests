@@ -1146,3 +1146,22 @@ test "a word that only ends like a title ends its sentence" with scenarios {
     expect output.contains("(Your nerves spread to ATMS 50.)")
   })
 }
+
+test "a one-character ellipsis ends a sentence, and is echoed and quoted as typed" with scenarios {
+  with_game(() => {
+    replies = [
+      "Yes.",
+      "Hmm… Certainly not.",
+      "Only with jams. Absolutely.",
+      "Well…Possibly ms. Brown.",
+    ]
+    output = played(replies + ["/notes", "/quit", "/quit"], seed: 3)
+    expect output.contains("YOU:  Hmm… Certainly not.\n      (You named nothing,")
+    expect output.contains("44  JUMPS\n      (Your nerves spread to TOAST 36.)\n")
+    expect output.contains(
+      "YOU:  Well…Possibly ms. Brown.\n      (Your nerves spread to BROWN 64.)"
+    )
+    expect output.contains("The needle does not lie: ORANGE 72, BROWN 64, MARMALADE 58.")
+    expect output.contains("own words: \"Well…Possibly ms. Brown.\"")
+  })
+}
