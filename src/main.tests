@@ -1165,3 +1165,44 @@ test "a one-character ellipsis ends a sentence, and is echoed and quoted as type
     expect output.contains("own words: \"Well…Possibly ms. Brown.\"")
   })
 }
+
+// Words whose reading depends on where a sentence ends.
+table Scrap | text: Str {
+  adverb    | "Certainly"
+  adjective | "Brown"
+  unknown   | "gazebo"
+  guilty    | "cake"
+  place     | "in the"
+  title     | "Mr"
+  doctor    | "Dr"
+  think     | "/think"
+}
+
+table Joint | text: Str {
+  dots      | "…"
+  spaced    | " … "
+  doubled   | "……"
+  then_stop | "…."
+  stop_then | ".…"
+  quoted    | "'…'"
+  space     | " "
+}
+
+type Scraps = List<(Joint, Scrap)> where it.size <= 5
+
+test "an ellipsis for three dots changes nothing but the echo and quotations" (
+  seed: Int,
+  answers: [(Scrap, Scraps); 13],
+) with scenarios {
+  with_game(() => {
+    lines = answers.map(((first, rest)) => {
+      first.text + rest.map(((joint, scrap)) => joint.text + scrap.text).join("")
+    })
+
+    dotted = lines.map(line => line.replace("…", "..."))
+    output = unwrapped(played(lines.map(line => line[..]) + ["/notes", "all"], seed))
+    expect output.replace("…", "...")
+      == unwrapped(played(dotted.map(line => line[..]) + ["/notes", "all"], seed))
+    for line in lines { expect output.contains(unwrapped("YOU: {line}")) }
+  })
+}
