@@ -20,6 +20,7 @@
 14. An interview has one thought at most, and a thought links two things at most.
 15. A line whose first visible character is `/` is never an answer, whatever white space or format characters come before it.
 16. Those characters at the ends of a line change nothing at all.
+17. Typing "…" for "..." changes nothing but the echo and quotations of my answer.
 
 ## Other rules
 - The cake reads 100, and each link takes its gap off that. A reading of 30 or more is a jump.

@@ -12,7 +12,7 @@ pub fn mentions_in(answer: Str, heard: Set<Text>) -> List<Mention> {
   claim terminates
 
   var found = Map<Text, Sense>()
-  tidy = without_title_stops(with_plain_apostrophes(unicode.nfc(answer)))
+  tidy = without_title_stops(with_plain_marks(unicode.nfc(answer)))
   for clause in unicode.split_where(tidy, c => c is '.' | '!' | '?' | ',' | ';' | ':') {
     for mention in clause_mentions(clause, heard) {
       thing = number_forms(mention.thing).first_where(form => heard.has(form) or found.has(form))
@@ -36,9 +36,11 @@ pub spec fn is_form_of(word: Str, thing: Str) -> Bool {
   any form in number_forms(thing) { form == word }
 }
 
-// Keyboards give several marks for one, and the letter "ŉ" has one built in.
-fn with_plain_apostrophes(text: Str) -> Text {
-  unicode.split_where(text, c => c is '’' | '‘' | 'ʼ' | '´' | '`').join("'").replace("ŉ", "'n")
+// Keyboards give several marks for an apostrophe, and one mark for three dots. The letter "ŉ" has
+// an apostrophe built in.
+fn with_plain_marks(text: Str) -> Text {
+  plain = unicode.split_where(text, c => c is '’' | '‘' | 'ʼ' | '´' | '`').join("'")
+  plain.replace("ŉ", "'n").replace("…", "...")
 }
 
 // The stop in "Mr. Higgins" ends no sentence.
