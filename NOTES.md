@@ -1,7 +1,7 @@
 # Notes
 
 ## Open questions about the spec
-- What should he write if his doubts leave him no suspect, though the needle jumped? Only a thought can bring that about, and only if you flee: think of the cake at the weather, and every jump may be at a thing that lay still at first. For now his doubts stand, and so does rule 6: he finds "that the subject did something, acting alone", and adds his P.S. He could instead accuse you of a thing that he doubts.
+None.
 
 ## Rules that must always hold
 1. The examiner can't read my mind. His questions and his theory come from the questions, my answers and the needle's readings, and from nothing else.
@@ -47,6 +47,7 @@
 - A thing is a person, a place, an implement or an object by the word lists, or else by how you first spoke of it clearly. It keeps that kind, whatever you say later. His line-ups and his theory both go by that.
 - The last three questions are line-ups of places, implements and individuals. He adds up to two of yours to each, from the exchanges that read highest.
 - His theory takes the most suspicious jump of each kind. Suspicion is the reading, plus 4 for each other jump at that thing, plus 10 for an object that isn't on his cards. Hitting the pin outweighs everything, and of equals he takes the earliest.
+- If the needle jumped but his doubts leave him no suspect, he finds "that the subject did something, acting alone", and adds his P.S. Only a thought can bring that about, and only if you flee.
 - A doubted thing gets no 4 for its other jumps, but keeps any 10.
 - `/notes` works in any case of letters. After the chart, the offer follows it again.
 - A row of the notebook shows only its best three, so a true detail can be a suspect and not be shown.

@@ -1206,3 +1206,38 @@ test "an ellipsis for three dots changes nothing but the echo and quotations" (
     for line in lines { expect output.contains(unwrapped("YOU: {line}")) }
   })
 }
+
+test "if his doubts leave no suspect, he finds that you did something" with scenarios {
+  with_game(() => {
+    both = "The weather, a sock, a turnip."
+    replies = ["/think the cake", both, "The weather, a sock.", "The weather, a turnip.", both]
+    expected = """
+      It is my finding that the subject did something, acting alone.
+
+      I recommend a second, longer interview.
+
+      P.S. I was not taken in by SOCK, TURNIP, WEATHER.
+
+      === FLED ===
+      """
+    expect played(replies + ["/quit", "/quit"], seed: 1).contains(expected)
+  })
+}
+
+test "his word that a thought warmed is a suspect once you say it" with scenarios {
+  with_game(() => {
+    output = played(["/think cake", "/notes", "The weather is fine.", "/quit", "all"], seed: 3)
+    expected = """
+      --- Question 1 ---
+      You said WEATHER, and the needle read 92.
+        WEATHER 92 -> CAKE 100
+            You thought of them together at question 1.
+
+      --- Question 2 ---
+      Nothing in it led to the cake, at the time.
+      """
+    expect output.contains("Crime:      -\n") and output.contains(expected)
+    expect output.contains("sold the WEATHER to our competitors")
+    expect output.contains("   1. WEATHER     [==================/..]  92  LEAPS\n")
+  })
+}
