@@ -62,7 +62,17 @@ The thought is used up even if nothing spreads. A line that names no thing, or s
 English is read by word lists, with no dictionary, and a thing keeps the kind that it was first clearly given. So:
 - "With a" or "in the" must come at a new word's first use. After "I play the theremin", it's an object for good, and "with a theremin" can't make it the implement.
 - A new name shouldn't start a sentence, or come straight after a comma. "I saw Hortense" names a person, but "Hortense saw me" doesn't.
-- Words such as "saw" or "Will" pass for small talk, so "with a saw" and "Will did it" name nothing.
+- Words such as "saw" or "Will" pass for small talk, so "with a saw" and "Will did it" name nothing. Such an answer backs nothing up, so say "My wristwatch." and not "My watch."
+- The last of several new words takes the kind. "In the gazebo munching" makes MUNCHING the place, and "with my pal Hortense" makes her the implement. Put a comma after the word that you mean: "in the gazebo, munching", "with Hortense, my pal".
+- A name after "in" or "at" is a place, even in "in Hortense's gazebo" and "At 5 Hortense came". Keep it away from them: "At 5 I saw Hortense in the gazebo".
+- A capital after a dash makes a name, as in "Well - Absolutely not". Use a small letter, or a stop for the dash.
+- A name can pass for a plural, so "Frances" is FRANCE. Call her Fran.
+- Only some adjectives are ignored, so "a red turnip" is one thing, but "a yellow turnip" is two. Leave the adjective out, above all in a thought.
+- Most words in -ly or -ed pass for adverbs or verbs, so `/think Ahmed` and `/think a dragonfly` are refused. Give the word a capital, after another word: `/think of Ahmed`, `/think a Dragonfly`.
+- A thought teaches him no name, so "Ahmed did it" still names nothing after one. Say "I saw Ahmed".
+- After Mr, Mrs or Ms, most names can be in any case, as in "mr brown" or "MRS. HIGGINS", though "mr Ahmed" needs its capital. After other titles every new name does, so type "Dr Brown" and not "dr brown" or "DR BROWN".
+
+"…" is read as "..." is. White space and invisible format characters, such as a no-break or zero-width space, are dropped from both ends of a line, and any of them can follow `/think`.
 
 These words are the same thing as their partner, on every Friday. They're printed as the partner, except where your answer is echoed or quoted. Case, possessives and simple plurals are ignored, as for any word.
 
@@ -94,7 +104,7 @@ And of his doubts and his notebook:
 - The leading suspects on the notebook's page are exactly the theory that he'd form if you left then (rule 11). That `/notes` prints that page, and changes nothing, is only tested.
 
 And of your thought:
-- He never hears it (rule 13). No line that starts with `/` is taken as an answer, and a thought changes neither the transcript nor what he'd have if you left. Rule 1 holds whatever you think of.
+- He never hears it (rule 13). No answer that he hears has `/` as its first character other than white space and format characters (rule 15). That the answer is the line you typed, less those characters at its ends, is only tested. A thought changes neither the transcript nor what he'd have if you left, and rule 1 holds whatever you think of.
 - An interview has one thought at most, and a thought links two things at most (rule 14).
 - It adds just the link that the same line would make as an answer. It's refused just when you've had your thought, or the line doesn't name exactly one thing. A refusal changes nothing.
 
@@ -111,6 +121,7 @@ The proofs end at the lines that are read and printed, and assume the standard l
 ## What's only tested
 - Finding the things in an answer, and guessing whether each is a person, a place or an implement. It goes by word lists and the words around it, so he will sometimes ask about a verb.
 - That a word from the list changes nothing but the echo and quotations (rule 7). Generated games are played both ways, and compared.
+- That white space and format characters at the ends of a line change nothing (rule 16), for each such character and on generated mixes of them. Also that "…" for "..." changes nothing but the echo and quotations (rule 17), on generated games.
 - That the words of an ending never deny his finding (rule 8), for each mix of deed, motive and right or wrong details.
 - Which lead he follows, which is compared with a plain model on generated interviews. Also which of your things he prefers for his line-ups, and which of two equally suspicious jumps he takes.
 - That the same answer to all thirteen questions is never the perfect crime (rule 12), on generated answers, and on a few with a thought at each question in turn.

@@ -1241,3 +1241,11 @@ test "his word that a thought warmed is a suspect once you say it" with scenario
     expect output.contains("   1. WEATHER     [==================/..]  92  LEAPS\n")
   })
 }
+
+test "a thought teaches him no name" with scenarios {
+  with_game(() => {
+    start: List<Str> = ["Yes.", "/think of Ahmed"]
+    expect played(start + ["Ahmed did it."]).contains("did it.\n      (You named nothing,")
+    expect played(start + ["I saw Ahmed."]).contains("while AHMED kept watch.")
+  })
+}

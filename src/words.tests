@@ -315,3 +315,31 @@ test "the limits that README.md gives for reading English" {
   expect kinds(each("Hortense saw me", "Yes, Hortense")) == "hortense:stray"
   expect things(each("with a saw", "Will did it")) == ""
 }
+
+// More of README.md's limits, each followed by its way round.
+test kinds {
+  "My watch."                         => ""
+  "My wristwatch."                    => "wristwatch:object"
+  "In the gazebo munching"            => "gazebo:stray munching:place"
+  "in the gazebo, munching"           => "gazebo:place munching:stray"
+  "with my pal Hortense"              => "pal:stray hortense:tool"
+  "with Hortense, my pal"             => "hortense:person pal:object"
+  "in Hortense's gazebo"              => "hortense:place gazebo:stray"
+  "At 5 Hortense came"                => "hortense:place"
+  "At 5 I saw Hortense in the gazebo" => "hortense:person gazebo:place"
+  "Well - Absolutely not"             => "absolutely:person"
+  "Well - absolutely not"             => ""
+  "Well. Absolutely not"              => ""
+  "I saw Frances"                     => "france:place"
+  "I saw Fran"                        => "fran:person"
+  "a yellow turnip"                   => "yellow:stray turnip:object"
+  "a red turnip"                      => "turnip:object"
+  "Ahmed"                             => ""
+  "of Ahmed"                          => "ahmed:person"
+  "a dragonfly"                       => ""
+  "a Dragonfly"                       => "dragonfly:object"
+  "mr ahmed"                          => ""
+  "mr Ahmed"                          => "ahmed:person"
+  "dr brown, DR BROWN"                => ""
+  "Dr Brown"                          => "brown:person"
+}
