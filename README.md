@@ -130,4 +130,4 @@ The proofs end at the lines that are read and printed, and assume the standard l
 - Friday's memories, and that each ending can be reached.
 - That `main` asks all thirteen questions, and that the ending reports on that interview and judges that same theory by the same afternoon. Also reading a line, the commands, fleeing and the exit codes.
 - All that's printed. On generated interviews, the printed chains are read back and checked, the words in capitals are the ones that the needle reads, and the report accuses you of nothing that didn't jump.
-- That the built game finishes on invalid bytes, on answers of 20,000 words, on 20,000 doubted things and on a word of 200,000 letters, whether said or thought. Memory was only measured by hand, at about 330 MB for thirteen answers of 20,000 words.
+- That the built game finishes on invalid bytes, on answers of 20,000 words, on 20,000 doubted things, on runs of 100,000 titles, ellipses or invisible characters, and on a word of 200,000 letters, whether said or thought. Memory was only measured by hand, at about 330 MB for thirteen answers of 20,000 words.
