@@ -6,7 +6,7 @@ You ate the office's prize cake. Mr Pell has a lie detector and thirteen harmles
     tmp/main            # a new Friday afternoon
     tmp/main --seed 3   # the same one each time
 
-Type one answer to a line, in ordinary English. `/mind` shows what makes you nervous, `/notes` shows what he suspects, `/think` makes one link in silence, `/help` gives advice, and `/quit` flees. With `--seed 3`, after a first answer of "Yes.":
+Type one answer to a line, in ordinary English. `/mind` shows what makes you nervous, `/notes` shows what he suspects, `/think` makes one link in silence, `/help` gives advice, and `/quit` flees. Commands work in any case of letters. After the chart, only `/notes` and `/quit` work, and a question's number or `all` gets an explanation. With `--seed 3`, after a first answer of "Yes.":
 
     --- Question 2 of 13 ---
     PELL: I see. Do you take MARMALADE in the mornings?
@@ -121,7 +121,7 @@ The proofs end at the lines that are read and printed, and assume the standard l
 ## What's only tested
 - Finding the things in an answer, and guessing whether each is a person, a place or an implement. It goes by word lists and the words around it, so he will sometimes ask about a verb.
 - That a word from the list changes nothing but the echo and quotations (rule 7). Generated games are played both ways, and compared.
-- That white space and format characters at the ends of a line change nothing (rule 16), for each such character and on generated mixes of them. Also that "…" for "..." changes nothing but the echo and quotations (rule 17), on generated games.
+- That white space and format characters at the ends of a line change nothing (rule 15), for each such character and on generated mixes of them. Also that "…" for "..." changes nothing but the echo and quotations (rule 7), on generated games.
 - That the words of an ending never deny his finding (rule 8), for each mix of deed, motive and right or wrong details.
 - Which lead he follows, which is compared with a plain model on generated interviews. Also which of your things he prefers for his line-ups, and which of two equally suspicious jumps he takes.
 - That the same answer to all thirteen questions is never the perfect crime (rule 12), on generated answers, and on a few with a thought at each question in turn.
