@@ -4,16 +4,18 @@ import ./players { Answer, Answers, Turn, Twin, Word, chars_of, sat_through, typ
 import ./report
 import ./theory
 
+with scenarios
+
 fn with_game(scene: fn()) { scenarios.run(main, autostart: false, scene) }
 
 // Plays a game that has to end well, and returns what it printed.
-fn played(replies: [Str], seed: Int = 1) -> Text {
+fn played(replies: [Text], seed: Int = 1) -> Text {
   outcome = run_command("--seed {seed}", input: replies.map(reply => "{reply}\n").join(""))
   expect outcome.exit_code == 0 and outcome.stderr == ""
   outcome.stdout
 }
 
-test "the needle jumps at marmalade, and an answer spreads it" with scenarios {
+test "the needle jumps at marmalade, and an answer spreads it" {
   with_game(() => {
     expected = """
       PELL: I see. Do you take MARMALADE in the mornings?
@@ -27,7 +29,7 @@ test "the needle jumps at marmalade, and an answer spreads it" with scenarios {
   })
 }
 
-test "commands don't use up a question" with scenarios {
+test "commands don't use up a question" {
   with_game(() => {
     output = played(["/mind", "/help", "/nonsense", "/QUIT", "Yes."])
     expect output.contains("(Try not to think about CAKE 100, GATEAU 96,")
@@ -35,7 +37,7 @@ test "commands don't use up a question" with scenarios {
   })
 }
 
-test "a blank line is a silent answer, and spaces don't hide a command" with scenarios {
+test "a blank line is a silent answer, and spaces don't hide a command" {
   with_game(() => {
     output = played(["", "  /MIND ", " /quit"])
     expect output.contains("YOU:  ...\n") and output.contains("PELL: Subject says nothing.")
@@ -43,7 +45,7 @@ test "a blank line is a silent answer, and spaces don't hide a command" with sce
   })
 }
 
-test "each question is shown before its answer is read" with scenarios {
+test "each question is shown before its answer is read" {
   with_game(() => {
     game = start_command("", has_terminal: true)
     expect becomes_true(1s, () => game.terminal_output().contains("lies still"))
@@ -53,11 +55,11 @@ test "each question is shown before its answer is read" with scenarios {
   })
 }
 
-test "a seed has to be a number" with scenarios {
+test "a seed has to be a number" {
   with_game(() => { expect run_command("--seed cake").exit_code == 2 })
 }
 
-test "a full interview ends in a report and a verdict" with scenarios {
+test "a full interview ends in a report and a verdict" {
   with_game(() => {
     output = played(List.filled(13, "No."))
     expect output.contains("It is my finding that the subject ate the CAKE")
@@ -65,20 +67,20 @@ test "a full interview ends in a report and a verdict" with scenarios {
   })
 }
 
-test "if you flee, he writes up what he has seen" with scenarios {
+test "if you flee, he writes up what he has seen" {
   with_game(() => {
     output = played(each(["Yes."], ["Yes.", "/quit"]))
     expect output.contains("MARMALADE 58.") and output.contains("=== FLED ===")
   })
 }
 
-test "leaving at the last question is still fleeing" with scenarios {
+test "leaving at the last question is still fleeing" {
   with_game(() => {
     expect played(List.filled(12, "No.")).contains("=== FLED ===")
   })
 }
 
-test "you're told, and judged on, the afternoon that's on your mind" (seed: Int) with scenarios {
+test "you're told, and judged on, the afternoon that's on your mind" (seed: Int) {
   with_game(() => {
     truth = Afternoon.from_seed(seed)
     output = unwrapped(played(List.filled(13, "No."), seed))
@@ -88,7 +90,7 @@ test "you're told, and judged on, the afternoon that's on your mind" (seed: Int)
   })
 }
 
-test "a twitch is shown too, and /mind keeps up with your answers" with scenarios {
+test "a twitch is shown too, and /mind keeps up with your answers" {
   with_game(() => {
     output = played(["Yes.", "My office llama.", "/mind"])
     expect output.contains("OFFICE      [=====/...............]  26  twitches")
@@ -97,7 +99,7 @@ test "a twitch is shown too, and /mind keeps up with your answers" with scenario
   })
 }
 
-test "an answer is made safe wherever it's quoted" with scenarios {
+test "an answer is made safe wherever it's quoted" {
   with_game(() => {
     output = played(["Yes.", "A \u{1B}[2J turnip.", "For toast.", "/quit", "3"])
     expect output.contains("own words: \"A ") and output.contains("at question 2: \"A ")
@@ -105,16 +107,15 @@ test "an answer is made safe wherever it's quoted" with scenarios {
   })
 }
 
-test "whatever is typed, there's a report that's safe to print" (replies: List<Text>)
-    with scenarios {
+test "whatever is typed, there's a report that's safe to print" (replies: List<Text>) {
   with_game(() => {
-    output = played(replies.map(reply => reply[..]))
+    output = played(replies)
     expect output.contains("=== CONFIDENTIAL REPORT")
     expect not output.char_list().any(c => c != '\n' and c.is_unsafe_to_print())
   })
 }
 
-test "afterward you can ask why, until you leave" with scenarios {
+test "afterward you can ask why, until you leave" {
   with_game(() => {
     output = played(List.filled(13, "No.") + ["2", "14", "/quit", "1"])
     expect output.contains("   2. MARMALADE   [===========/.........]  58  JUMPS\n")
@@ -123,7 +124,7 @@ test "afterward you can ask why, until you leave" with scenarios {
   })
 }
 
-test "you're told when an answer wasted a jump" with scenarios {
+test "you're told when an answer wasted a jump" {
   with_game(() => {
     expect played(["No.", "No.", "A turnip."]).count("You named nothing") == 1
   })
@@ -131,11 +132,10 @@ test "you're told when an answer wasted a jump" with scenarios {
 
 fn unwrapped(text: Str) -> Text { text.words().list().join(" ") }
 
-test "all that he says and writes is what the transcript gives" (seed: Int, answers: Answers)
-    with scenarios {
+test "all that he says and writes is what the transcript gives" (seed: Int, answers: Answers) {
   with_game(() => {
     so_far = sat_through(Afternoon.from_seed(seed), answers).transcript
-    output = unwrapped(played(answers.map(answer => typed(answer)).map(line => line[..]), seed))
+    output = unwrapped(played(answers.map(answer => typed(answer)), seed))
     for at, exchange in so_far {
       gauges = exchange.asked.map(reading => screen.gauge(reading)).join(" ")
       expect output.contains(
@@ -148,7 +148,7 @@ test "all that he says and writes is what the transcript gives" (seed: Int, answ
   })
 }
 
-test "the elevator is the lift, and he knows it" with scenarios {
+test "the elevator is the lift, and he knows it" {
   with_game(() => {
     output = played(["The elevator, or the lift.", "/quit"], seed: 4)
     expected = """
@@ -162,7 +162,7 @@ test "the elevator is the lift, and he knows it" with scenarios {
   })
 }
 
-test "gateaux in the cellar are the gateau in the basement" with scenarios {
+test "gateaux in the cellar are the gateau in the basement" {
   with_game(() => {
     output = played(["Gateaux in the cellar, a closet or the rooftop.", "/quit"], seed: 6)
     expected = """
@@ -174,7 +174,7 @@ test "gateaux in the cellar are the gateau in the basement" with scenarios {
   })
 }
 
-test "he prints his own word for a thing, and quotes yours" with scenarios {
+test "he prints his own word for a thing, and quotes yours" {
   with_game(() => {
     answer = "Only in ELEVATORS, with the caretaker's llama."
     output = unwrapped(played(["Yes.", answer, "/quit", "3"], seed: 3))
@@ -198,13 +198,13 @@ fn played_with(answers: [Terms], seed: Int, spell: fn(Twin) -> Text) -> Text {
       .join(" ")
   )
 
-  unwrapped(played(lines.map(line => line[..]) + ["all"], seed))
+  unwrapped(played(lines + ["all"], seed))
 }
 
 test "a word from the list changes nothing but the echo and quotations" (
   seed: Int,
   answers: [Terms; 13],
-) with scenarios {
+) {
   with_game(() => {
     // The brackets show where a twin is echoed or quoted.
     var output = played_with(answers, seed, twin => "<{twin.other}>")
@@ -218,25 +218,25 @@ test "a word from the list changes nothing but the echo and quotations" (
   })
 }
 
-const prize_turnip = """
-  Maureen, the shed, a tuba, a turnip.
-  For a turnip.
-  I had a turnip on Friday.
-  With my turnip.
-  Only the turnip.
-  I have it on a boat.
-  No.
-  On the carpet.
-  Like a prize turnip.
-  A prize for my turnip.
-  The shed, with a sausage.
-  The tuba was the prize for my turnip.
-  Only my sponge.
-  """
+const prize_turnip: List<Text> = [
+  "Maureen, the shed, a tuba, a turnip.",
+  "For a turnip.",
+  "I had a turnip on Friday.",
+  "With my turnip.",
+  "Only the turnip.",
+  "I have it on a boat.",
+  "No.",
+  "On the carpet.",
+  "Like a prize turnip.",
+  "A prize for my turnip.",
+  "The shed, with a sausage.",
+  "The tuba was the prize for my turnip.",
+  "Only my sponge.",
+]
 
-test "it's still the perfect crime if he took the sponge for the motive" with scenarios {
+test "it's still the perfect crime if he took the sponge for the motive" {
   with_game(() => {
-    output = unwrapped(played(prize_turnip.lines(), seed: 3))
+    output = unwrapped(played(prize_turnip, seed: 3))
     expect output.contains("The motive, as so often, was the SPONGE.")
     expect output.contains(
       "=== THE PERFECT CRIME === Mr Pell had the cake under his nose, and took it for the motive. "
@@ -245,11 +245,11 @@ test "it's still the perfect crime if he took the sponge for the motive" with sc
   })
 }
 
-test "you still get away with it if he took the gateau for the motive" with scenarios {
+test "you still get away with it if he took the gateau for the motive" {
   with_game(() => {
-    start: List<Str> =
+    start: List<Text> =
       ["Frosting.", "Frosting on a turnip.", "Like a carpet."] + List.filled(4, "No.")
-    end: List<Str> = ["Frosting.", "A sock.", "No.", "No.", "No.", "Only my gâteau."]
+    end: List<Text> = ["Frosting.", "A sock.", "No.", "No.", "No.", "Only my gâteau."]
     output = unwrapped(played(start + end, seed: 4))
     expect output.contains("The motive, as so often, was the GATEAU.")
     expect output.contains(
@@ -260,10 +260,10 @@ test "you still get away with it if he took the gateau for the motive" with scen
   })
 }
 
-test "a sponge that's only in his quotation doesn't change the ending" with scenarios {
+test "a sponge that's only in his quotation doesn't change the ending" {
   with_game(() => {
     last = "A sponge, a turnip, frosting, the shed, a tuba, Maureen."
-    decoys: List<Str> = ["Maureen, the shed, a tuba, frosting.", "A turnip.", "A sock."]
+    decoys: List<Text> = ["Maureen, the shed, a tuba, frosting.", "A turnip.", "A sock."]
     output = unwrapped(played(decoys + List.filled(9, "No.") + [last], seed: 3))
     expect output.contains("own words: \"{last}\"")
     expect output.contains("=== THE PERFECT CRIME === Not a word of it is true.")
@@ -272,7 +272,7 @@ test "a sponge that's only in his quotation doesn't change the ending" with scen
 
 const offer = "To see why it moved, type a question's number, or 'all'. /quit leaves."
 
-test "a slip after the chart just brings the offer again" with scenarios {
+test "a slip after the chart just brings the offer again" {
   with_game(() => {
     expected = """
          2. MARMALADE   [===========/.........]  58  JUMPS
@@ -311,7 +311,7 @@ type Request = number(Int) | all | command(Line) | other(Line) | quit
 
 test "after the chart, every line is heard until /quit or the end of the input" (
   requests: List<Request>,
-) with scenarios {
+) {
   with_game(() => {
     lines: List<Text> = requests.map(request => match request {
       :number(number) => "{number}"
@@ -321,8 +321,8 @@ test "after the chart, every line is heard until /quit or the end of the input" 
       :quit => " /Quit"
     })
 
-    questions: List<Str> = each(List.filled(13, "No."), ["No.", "/quit"])
-    output = played(questions + lines.map(line => line[..]))
+    questions: List<Text> = each(List.filled(13, "No."), ["No.", "/quit"])
+    output = played(questions + lines)
     bare = lines.map(line => unicode.trim_where(line, c => invisibles.has(c)).lower_ascii())
     heard = bare.find("/quit") else lines.size
     expect output.lines().count(line => line == offer) == heard + 1
@@ -330,7 +330,7 @@ test "after the chart, every line is heard until /quit or the end of the input" 
   })
 }
 
-test "there's no offer if the input ended during the questions" with scenarios {
+test "there's no offer if the input ended during the questions" {
   with_game(() => {
     expected = """
          2. MARMALADE   [===========/.........]  58  JUMPS
@@ -342,11 +342,10 @@ test "there's no offer if the input ended during the questions" with scenarios {
   })
 }
 
-test "wherever you leave, there's a chart, and an offer unless the input ended first"
-    with scenarios {
+test "wherever you leave, there's a chart, and an offer unless the input ended first" {
   with_game(() => {
     count = each(0..=13)
-    last: List<Str> = each([], ["/mind"], ["/quit"])
+    last: List<Text> = each([], ["/mind"], ["/quit"])
     output = played(List.filled(count, "No.") + last)
     expect output.contains("=== THE CHART ===") and output.ends_with("--seed 1.\n")
     expect output.contains(offer) == (count == 13 or last == ["/quit"])
@@ -354,7 +353,7 @@ test "wherever you leave, there's a chart, and an offer unless the input ended f
   })
 }
 
-test "he voices a doubt after all else that the answer prints" with scenarios {
+test "he voices a doubt after all else that the answer prints" {
   with_game(() => {
     expected = """
             (You named nothing, so your nerves have nowhere to go.)
@@ -375,8 +374,7 @@ fn pages_in(output: Str) -> List<Text> {
   })
 }
 
-test "the notebook counts the question that's waiting, and that question still waits"
-    with scenarios {
+test "the notebook counts the question that's waiting, and that question still waits" {
   with_game(() => {
     expected = """
       YOU:  /Notes
@@ -409,11 +407,11 @@ test "the notebook leads with the theory that he writes if you leave then" (
   answers: Answers,
   count: AnswerCount,
   thought: Word?,
-) with scenarios {
+) {
   with_game(() => {
     var lines = answers[..count].map(answer => typed(answer))
     if thought is some(word) { lines.push("/think {word.name}") }
-    output = played(lines.map(line => line[..]) + ["/notes", "/quit", "/notes"], seed)
+    output = played(lines + ["/notes", "/quit", "/notes"], seed)
     [page, final_page] = pages_in(output) else panic("the notebook is shown twice")
     expect final_page == page
 
@@ -428,9 +426,9 @@ test "the notebook leads with the theory that he writes if you leave then" (
   })
 }
 
-test "reading the notebook changes nothing" (seed: Int, answers: Answers) with scenarios {
+test "reading the notebook changes nothing" (seed: Int, answers: Answers) {
   with_game(() => {
-    lines = answers.map(answer => typed(answer)).map(line => line[..])
+    lines = answers.map(answer => typed(answer))
     var output = played(lines.flat_map(line => ["/notes", "/notes", line]) + ["all"], seed)
     for page in pages_in(output) {
       output =
@@ -441,7 +439,7 @@ test "reading the notebook changes nothing" (seed: Int, answers: Answers) with s
   })
 }
 
-test "the opening and the help tell of his notebook, his doubts and your thought" with scenarios {
+test "the opening and the help tell of his notebook, his doubts and your thought" {
   with_game(() => {
     expected = """
       Type your answers. /mind shows your nerves, /help shows this, and /quit flees.
@@ -469,9 +467,9 @@ fn beliefs_in(output: Str) -> Text {
   kept.join("\n")
 }
 
-test "he forgets an invented accomplice" with scenarios {
+test "he forgets an invented accomplice" {
   with_game(() => {
-    replies = [
+    replies: List<Text> = [
       "/notes",
       "Yes.",
       "Only with my aunt and her llama.",
@@ -509,9 +507,16 @@ test "he forgets an invented accomplice" with scenarios {
   })
 }
 
-test "leaving isn't having nothing to say" with scenarios {
+test "leaving isn't having nothing to say" {
   with_game(() => {
-    replies = ["Yes.", "Only with my aunt and her llama.", "/notes", "/quit", "/NOTES", "/quit"]
+    replies: List<Text> = [
+      "Yes.",
+      "Only with my aunt and her llama.",
+      "/notes",
+      "/quit",
+      "/NOTES",
+      "/quit",
+    ]
     expected = """
             Crime:      MARMALADE 58
             Place:      -
@@ -532,9 +537,9 @@ test "leaving isn't having nothing to say" with scenarios {
   })
 }
 
-test "plurals and listed words count toward three times" with scenarios {
+test "plurals and listed words count toward three times" {
   with_game(() => {
-    replies = [
+    replies: List<Text> = [
       "Good for a turnip in the cellar.",
       "On a turnip, in the basement, with Gerald.",
       "Gerald has turnips.",
@@ -561,9 +566,9 @@ test "plurals and listed words count toward three times" with scenarios {
   })
 }
 
-test "doubting the real implement and witness doesn't clear them" with scenarios {
+test "doubting the real implement and witness doesn't clear them" {
   with_game(() => {
-    replies = [
+    replies: List<Text> = [
       "The roof, the trowel, the pigeon, the cake.",
       "The cake, the pigeon, the trowel, the roof.",
       "The roof, the trowel, the pigeon, the cake.",
@@ -586,7 +591,7 @@ test "doubting the real implement and witness doesn't clear them" with scenarios
   })
 }
 
-test "ties go to the earliest, and long lists wrap" with scenarios {
+test "ties go to the earliest, and long lists wrap" {
   with_game(() => {
     replies: List<Text> = [
       "Friday, a turnip, a sock, a banana, a potato, a sausage, a lemon, "
@@ -622,13 +627,13 @@ test "ties go to the earliest, and long lists wrap" with scenarios {
       CARPET, PORRIDGE.
       === FLED ===
       """
-    expect beliefs_in(played(replies.map(reply => reply[..]), seed: 4)) == expected
+    expect beliefs_in(played(replies, seed: 4)) == expected
   })
 }
 
-test "a story that's backed up is still the perfect crime" with scenarios {
+test "a story that's backed up is still the perfect crime" {
   with_game(() => {
-    replies = [
+    replies: List<Text> = [
       "Fine. Maureen gave me a tuba, in the shed.",
       "Only in the shed.",
       "Like a turnip.",
@@ -668,9 +673,9 @@ test "a story that's backed up is still the perfect crime" with scenarios {
   })
 }
 
-test "a doubted accomplice stays if her first reading jumped" with scenarios {
+test "a doubted accomplice stays if her first reading jumped" {
   with_game(() => {
-    replies: List<Str> = ["Maureen, the shed, a tuba.", "Maureen."] + List.filled(11, "No.")
+    replies: List<Text> = ["Maureen, the shed, a tuba.", "Maureen."] + List.filled(11, "No.")
     expected = """
       PELL: MAUREEN. And nothing to say about it. Invented, I think.
       PELL: TUBA. And nothing to say about it. Invented, I think.
@@ -688,7 +693,7 @@ test "a doubted accomplice stays if her first reading jumped" with scenarios {
   })
 }
 
-test "a doubted turnip gives way to a prize" with scenarios {
+test "a doubted turnip gives way to a prize" {
   with_game(() => {
     expected = """
       PELL: TURNIP. That makes three times. Rehearsed, I think.
@@ -703,13 +708,13 @@ test "a doubted turnip gives way to a prize" with scenarios {
             Twice:      PRIZE
             Doubted:    TURNIP, BOAT
       """
-    expect beliefs_in(played(prize_turnip.lines() + ["/notes"], seed: 3)) == expected
+    expect beliefs_in(played(prize_turnip + ["/notes"], seed: 3)) == expected
   })
 }
 
-test "a rehearsed story gets you caught" with scenarios {
+test "a rehearsed story gets you caught" {
   with_game(() => {
-    story: List<Str> = ["Friday, a turnip, the shed, a tuba, Gerald."]
+    story: List<Text> = ["Friday, a turnip, the shed, a tuba, Gerald."]
       + List.filled(11, "A turnip, the shed, a tuba, Gerald.")
     expected = """
       PELL: TURNIP, SHED, TUBA. That makes three times. Rehearsed, I think.
@@ -722,9 +727,9 @@ test "a rehearsed story gets you caught" with scenarios {
   })
 }
 
-test "a rehearsed story can't hide the real place" with scenarios {
+test "a rehearsed story can't hide the real place" {
   with_game(() => {
-    story: List<Str> = ["Friday, a turnip, the elevator, a tuba, Gerald."]
+    story: List<Text> = ["Friday, a turnip, the elevator, a tuba, Gerald."]
       + List.filled(11, "A turnip, the elevator, a tuba, Gerald.")
     expected = """
       PELL: TURNIP, LIFT, TUBA. That makes three times. Rehearsed, I think.
@@ -738,9 +743,9 @@ test "a rehearsed story can't hide the real place" with scenarios {
   })
 }
 
-test "/think takes one thing, once, in any case of letters" with scenarios {
+test "/think takes one thing, once, in any case of letters" {
   with_game(() => {
-    refused: List<Str> = ["/think", "/think about it", "/think a turnip in the shed", "/thinking"]
+    refused: List<Text> = ["/think", "/think about it", "/think a turnip in the shed", "/thinking"]
     output = played(["Yes."] + refused + ["/THINK Turnips", "/think the shed", "No.", "/think"], 5)
     first = """
       YOU:  /think
@@ -772,14 +777,14 @@ test "/think takes one thing, once, in any case of letters" with scenarios {
   })
 }
 
-test "the rest of the line is read as an answer is, capitals and all" with scenarios {
+test "the rest of the line is read as an answer is, capitals and all" {
   with_game(() => {
     expect played([each("/think of Ahmed", " /Think\tMr Ahmed's ")]).contains("hard about AHMED.")
     expect played(["/think of ahmed"]).contains("(Think of just one thing.)")
   })
 }
 
-test "what a thought has spread isn't put down to the answer as well" with scenarios {
+test "what a thought has spread isn't put down to the answer as well" {
   with_game(() => {
     expected = """
       YOU:  /think the cake
@@ -794,7 +799,7 @@ test "what a thought has spread isn't put down to the answer as well" with scena
   })
 }
 
-test "thinking of his own word spreads nothing, and uses up the thought" with scenarios {
+test "thinking of his own word spreads nothing, and uses up the thought" {
   with_game(() => {
     expected = """
             (You think hard about MARMALADE.)
@@ -805,9 +810,11 @@ test "thinking of his own word spreads nothing, and uses up the thought" with sc
   })
 }
 
-test "a thought shows in /mind at once, and in his notebook only once you say it" with scenarios {
+test "a thought shows in /mind at once, and in his notebook only once you say it" {
   with_game(() => {
-    replies = ["Yes.", "/think a turnip", "/mind", "/notes", "I prefer a turnip.", "/quit", "2"]
+    replies: List<Text> = [
+      "Yes.", "/think a turnip", "/mind", "/notes", "I prefer a turnip.", "/quit", "2",
+    ]
     output = played(replies, seed: 3)
     answer = """
       YOU:  I prefer a turnip.
@@ -831,7 +838,7 @@ test "a thought shows in /mind at once, and in his notebook only once you say it
   })
 }
 
-test "a thought gives him no lead, and stays out of his report" with scenarios {
+test "a thought gives him no lead, and stays out of his report" {
   with_game(() => {
     output = played(["Yes.", "/think the llama", "No.", "/notes", "/quit", "/notes"], seed: 3)
     thought = """
@@ -845,9 +852,16 @@ test "a thought gives him no lead, and stays out of his report" with scenarios {
   })
 }
 
-test "a thought that spreads nothing can be warmed later" with scenarios {
+test "a thought that spreads nothing can be warmed later" {
   with_game(() => {
-    replies = ["/think a turnip", "Yes.", "Only in this weather.", "A turnip.", "/quit", "3"]
+    replies: List<Text> = [
+      "/think a turnip",
+      "Yes.",
+      "Only in this weather.",
+      "A turnip.",
+      "/quit",
+      "3",
+    ]
     output = played(replies, seed: 2)
     expected = """
       You said TURNIP, and the needle read 42.
@@ -861,9 +875,9 @@ test "a thought that spreads nothing can be warmed later" with scenarios {
   })
 }
 
-test "the needle gives a thought away in a line-up" with scenarios {
+test "the needle gives a thought away in a line-up" {
   with_game(() => {
-    noes: List<Str> = List.filled(6, "No.")
+    noes: List<Text> = List.filled(6, "No.")
     output = played(noes + ["/think the cellar", "No."] + noes + ["11"], seed: 3)
     expected = """
             BASEMENT    [==================/..]  92  LEAPS
@@ -878,9 +892,9 @@ test "the needle gives a thought away in a line-up" with scenarios {
   })
 }
 
-test "a thought drags nothing in" with scenarios {
+test "a thought drags nothing in" {
   with_game(() => {
-    start: List<Str> = ["Yes.", "/think the shed", "In the shed.", "A sock.", "The shed, a hat."]
+    start: List<Text> = ["Yes.", "/think the shed", "In the shed.", "A sock.", "The shed, a hat."]
     output = played(start + ["/notes", "The shed, a lemon.", "/notes", "/quit"], seed: 4)
     expected = """
             Crime:      MARMALADE 58, HAT 52
@@ -904,7 +918,7 @@ test "a thought drags nothing in" with scenarios {
   })
 }
 
-test "a thought backs nothing up" with scenarios {
+test "a thought backs nothing up" {
   with_game(() => {
     expected = """
             (Your nerves spread to TUBA 42.)
@@ -916,9 +930,9 @@ test "a thought backs nothing up" with scenarios {
   })
 }
 
-test "in a line-up, a thought links to the word that read highest" with scenarios {
+test "in a line-up, a thought links to the word that read highest" {
   with_game(() => {
-    end: List<Str> = ["/think the shed", "Only the shed.", "No.", "No.", "11"]
+    end: List<Text> = ["/think the shed", "Only the shed.", "No.", "No.", "11"]
     expected = """
       You said SHED, and the needle read 58.
         SHED 58 -> BASEMENT 66
@@ -928,16 +942,16 @@ test "in a line-up, a thought links to the word that read highest" with scenario
   })
 }
 
-test "after the chart, /think just brings the offer again" with scenarios {
+test "after the chart, /think just brings the offer again" {
   with_game(() => {
-    before: List<Str> = each(["/quit"], ["/think a sock", "/quit"], List.filled(13, "No."))
+    before: List<Text> = each(["/quit"], ["/think a sock", "/quit"], List.filled(13, "No."))
     expect played(before + ["/think a turnip"]).contains("YOU:  /think a turnip\n\n{offer}\n")
   })
 }
 
-test "think of wombats and say a wombat, and the needle jumps at his word for it" with scenarios {
+test "think of wombats and say a wombat, and the needle jumps at his word for it" {
   with_game(() => {
-    rest: List<Str> = ["A wombat.", "/mind", "Wombats in a hat.", "/quit", "all"]
+    rest: List<Text> = ["A wombat.", "/mind", "Wombats in a hat.", "/quit", "all"]
     plural = played(["Yes.", "/think wombats"] + rest).cut_text("YOU:  A wombat.").1
     singular = played(["Yes.", "/think a wombat"] + rest).cut_text("YOU:  A wombat.").1
     expect plural == singular
@@ -958,10 +972,9 @@ test "a thought of something that's never spoken changes nothing else in the gam
   seed: Int,
   answers: Answers,
   at: Turn,
-) with scenarios {
+) {
   with_game(() => {
-    lines = answers.map(answer => typed(answer))
-    plain: List<Str> = lines.map(line => line[..]) + ["/notes", "all"]
+    plain = answers.map(answer => typed(answer)) + ["/notes", "all"]
     thought = "/think in a zeppelin"
     output = played(plain[..at] + [thought] + plain[at..], seed)
     expect output.contains("(You think hard about ZEPPELIN.)")
@@ -970,7 +983,7 @@ test "a thought of something that's never spoken changes nothing else in the gam
 }
 
 // Where a reply spread your nerves, and all that /mind shows after it.
-fn nerves_after(earlier: [Str], reply: Str, seed: Int) -> (Text, Text) {
+fn nerves_after(earlier: [Text], reply: Str, seed: Int) -> (Text, Text) {
   output = played(earlier + [reply, "/mind"], seed)
   (_, some(rest)) = output.cut_text("YOU:  {reply}\n") else panic("the reply is echoed")
   spread = rest.cut_text("(Your nerves spread to").1 else ""
@@ -985,10 +998,9 @@ test "a thought does to your nerves just what the same answer would" (
   answers: Answers,
   at: EarlyTurn,
   word: Word,
-) with scenarios {
+) {
   with_game(() => {
-    lines = answers[..at].map(answer => typed(answer))
-    earlier = lines.map(line => line[..])
+    earlier = answers[..at].map(answer => typed(answer))
     line = "A {word.name}."
     if word is :the | :near {
       expect played(earlier + ["/think {line}"], seed).contains("(Think of just one thing.)")
@@ -998,9 +1010,9 @@ test "a thought does to your nerves just what the same answer would" (
   })
 }
 
-test "a command that's pasted with invisible characters is still a command" with scenarios {
+test "a command that's pasted with invisible characters is still a command" {
   with_game(() => {
-    questions: List<Str> = [
+    questions: List<Text> = [
       "Yes.",
       "\u{A0}/think a turnip",
       "\u{200B}/notes\u{A0}",
@@ -1021,10 +1033,9 @@ test "a command that's pasted with invisible characters is still a command" with
   })
 }
 
-test "a no-break space can follow /think, and a line of invisible characters is silence"
-    with scenarios {
+test "a no-break space can follow /think, and a line of invisible characters is silence" {
   with_game(() => {
-    start: List<Str> = ["\u{FEFF}Yes.", "/think\u{A0}the shed", "\u{A0}\u{200B}"]
+    start: List<Text> = ["\u{FEFF}Yes.", "/think\u{A0}the shed", "\u{A0}\u{200B}"]
     output = played(start + ["\u{200E}\u{2003}Only in the shed.\u{A0}", "/quit", "/quit"], seed: 5)
     expected = """
       YOU:  /think\u{A0}the shed
@@ -1047,15 +1058,14 @@ test "a no-break space can follow /think, and a line of invisible characters is 
 // All that Unicode counts as white space or format, and that a line can hold.
 const invisibles = (chars_of("White_Space") + chars_of("Cf")).filter(c => c != '\n')
 
-test "every invisible character is dropped from a line's ends, and can follow /think"
-    with scenarios {
+test "every invisible character is dropped from a line's ends, and can follow /think" {
   with_game(() => {
     c = each(invisibles)
-    lines = [
+    lines: List<Text> = [
       "Yes.", "/notes", "/think a turnip", "", "A turnip.", "/quit", "2", "all", "/quit", "1",
     ]
     plain = played(lines)
-    expect played(lines.map(line => "{c}{line}{c}").map(line => line[..])) == plain
+    expect played(lines.map(line => "{c}{line}{c}")) == plain
 
     // Inside a line it's echoed, if that's safe.
     echo = "/think{if c.is_unsafe_to_print() { '\u{FFFD}' } else { c }}a turnip"
@@ -1086,17 +1096,17 @@ fn spelled(padding: Padding) -> Text { padding.map(at => "{invisibles[at]}").joi
 test "any mix of invisible characters at the ends of any lines changes nothing" (
   seed: Int,
   moves: List<(Padding, Move, Padding)>,
-) with scenarios {
+) {
   with_game(() => {
     plain = moves.map(((_, move, _)) => move.line())
     padded = moves.map(((start, move, end)) => spelled(start) + move.line() + spelled(end))
-    expect played(padded.map(line => line[..]), seed) == played(plain.map(line => line[..]), seed)
+    expect played(padded, seed) == played(plain, seed)
   })
 }
 
-test "an abandoned gazebo is a place, and a borrowed theremin an implement" with scenarios {
+test "an abandoned gazebo is a place, and a borrowed theremin an implement" {
   with_game(() => {
-    start: List<Str> = [
+    start: List<Text> = [
       "Yes.",
       "I sat in the abandoned gazebo.",
       "Only with a really lovely borrowed theremin.",
@@ -1114,7 +1124,7 @@ test "an abandoned gazebo is a place, and a borrowed theremin an implement" with
   })
 }
 
-test "an adverb after the gazebo leaves it the place" with scenarios {
+test "an adverb after the gazebo leaves it the place" {
   with_game(() => {
     output = unwrapped(played(["Yes.", "I sat in the gazebo quietly munching.", "/notes"], seed: 4))
     expect output.contains("(Your nerves spread to GAZEBO 50, MUNCHING 50.)")
@@ -1123,9 +1133,15 @@ test "an adverb after the gazebo leaves it the place" with scenarios {
   })
 }
 
-test "mr brown is the accomplice, and the mrs is no one" with scenarios {
+test "mr brown is the accomplice, and the mrs is no one" {
   with_game(() => {
-    replies = ["Yes.", "i was with mr brown", "ASK MRS. HIGGINS.", "the mrs loves it", "/notes"]
+    replies: List<Text> = [
+      "Yes.",
+      "i was with mr brown",
+      "ASK MRS. HIGGINS.",
+      "the mrs loves it",
+      "/notes",
+    ]
     output = played(replies, seed: 3)
     expect output.contains("Would you describe BROWN as punctual?")
     expect output.contains("YOU:  ASK MRS. HIGGINS.\n      (Your nerves spread to HIGGINS 42.)\n")
@@ -1134,22 +1150,22 @@ test "mr brown is the accomplice, and the mrs is no one" with scenarios {
   })
 }
 
-test "MR. HIGGINS keeps watch" with scenarios {
+test "MR. HIGGINS keeps watch" {
   with_game(() => {
     expect unwrapped(played(["Yes.", "MR. HIGGINS"], seed: 3)).contains("while HIGGINS kept watch.")
   })
 }
 
-test "a word that only ends like a title ends its sentence" with scenarios {
+test "a word that only ends like a title ends its sentence" {
   with_game(() => {
     output = played(["Yes.", "Only at ATMs. Certainly not."], seed: 3)
     expect output.contains("(Your nerves spread to ATMS 50.)")
   })
 }
 
-test "a one-character ellipsis ends a sentence, and is echoed and quoted as typed" with scenarios {
+test "a one-character ellipsis ends a sentence, and is echoed and quoted as typed" {
   with_game(() => {
-    replies = [
+    replies: List<Text> = [
       "Yes.",
       "Hmm… Certainly not.",
       "Only with jams. Absolutely.",
@@ -1193,24 +1209,29 @@ type Scraps = List<(Joint, Scrap)> where it.size <= 5
 test "an ellipsis for three dots changes nothing but the echo and quotations" (
   seed: Int,
   answers: [(Scrap, Scraps); 13],
-) with scenarios {
+) {
   with_game(() => {
     lines = answers.map(((first, rest)) => {
       first.text + rest.map(((joint, scrap)) => joint.text + scrap.text).join("")
     })
 
     dotted = lines.map(line => line.replace("…", "..."))
-    output = unwrapped(played(lines.map(line => line[..]) + ["/notes", "all"], seed))
-    expect output.replace("…", "...")
-      == unwrapped(played(dotted.map(line => line[..]) + ["/notes", "all"], seed))
+    output = unwrapped(played(lines + ["/notes", "all"], seed))
+    expect output.replace("…", "...") == unwrapped(played(dotted + ["/notes", "all"], seed))
     for line in lines { expect output.contains(unwrapped("YOU: {line}")) }
   })
 }
 
-test "if his doubts leave no suspect, he finds that you did something" with scenarios {
+test "if his doubts leave no suspect, he finds that you did something" {
   with_game(() => {
     both = "The weather, a sock, a turnip."
-    replies = ["/think the cake", both, "The weather, a sock.", "The weather, a turnip.", both]
+    replies: List<Text> = [
+      "/think the cake",
+      both,
+      "The weather, a sock.",
+      "The weather, a turnip.",
+      both,
+    ]
     expected = """
       It is my finding that the subject did something, acting alone.
 
@@ -1224,7 +1245,7 @@ test "if his doubts leave no suspect, he finds that you did something" with scen
   })
 }
 
-test "his word that a thought warmed is a suspect once you say it" with scenarios {
+test "his word that a thought warmed is a suspect once you say it" {
   with_game(() => {
     output = played(["/think cake", "/notes", "The weather is fine.", "/quit", "all"], seed: 3)
     expected = """
@@ -1242,9 +1263,9 @@ test "his word that a thought warmed is a suspect once you say it" with scenario
   })
 }
 
-test "a thought teaches him no name" with scenarios {
+test "a thought teaches him no name" {
   with_game(() => {
-    start: List<Str> = ["Yes.", "/think of Ahmed"]
+    start: List<Text> = ["Yes.", "/think of Ahmed"]
     expect played(start + ["Ahmed did it."]).contains("did it.\n      (You named nothing,")
     expect played(start + ["I saw Ahmed."]).contains("while AHMED kept watch.")
   })
