@@ -1,5 +1,6 @@
+import ./doubts_model { doubted_by_model }
 import ./memories { Afternoon }
-import ./players { Answers, doubted_by_model, sat_through }
+import ./players { Answers, sat_through }
 import ./transcript { Question, Reading }
 
 // He stresses some words, and you name some things, or leave. Several words make a line-up.

@@ -1,5 +1,6 @@
+import ./doubts_model { doubted_by_model }
 import ./lexicon { Sense }
-import ./players { Answers, doubted_by_model, sat_through }
+import ./players { Answers, sat_through }
 import ./memories { Afternoon }
 import ./transcript { Question, Reading }
 import ./words { Mention }

@@ -1,7 +1,8 @@
 // These tests run the real main on a simulated machine.
 import server/scenarios { becomes_true, run_command, start_command }
-import ./players { Answer, Answers, Turn, Twin, Word, chars_of, sat_through, typed }
+import ./players { Answer, Answers, Turn, Word, sat_through, typed }
 import ./report
+import ./spellings { Twin, invisibles }
 import ./theory
 
 with scenarios
@@ -1054,9 +1055,6 @@ test "a no-break space can follow /think, and a line of invisible characters is 
     expect output.contains(expected) and output.contains("own words: \"Only in the shed.\"\n")
   })
 }
-
-// All that Unicode counts as white space or format, and that a line can hold.
-const invisibles = (chars_of("White_Space") + chars_of("Cf")).filter(c => c != '\n')
 
 test "every invisible character is dropped from a line's ends, and can follow /think" {
   with_game(() => {

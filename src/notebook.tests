@@ -1,6 +1,7 @@
 import ./cards { Card }
+import ./doubts_model { doubted_by_model, drags_by_model }
 import ./memories { Afternoon }
-import ./players { Answers, doubted_by_model, drags_by_model, sat_through }
+import ./players { Answers, sat_through }
 import ./transcript { Reading }
 
 // Every thing of these kinds that he suspects, with the best first. This is written from the

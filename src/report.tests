@@ -1,6 +1,7 @@
+import ./doubts_model { doubted_by_model }
 import ./interview { Interview }
 import ./memories { Afternoon }
-import ./players { Answers, Thought, doubted_by_model, sat_through }
+import ./players { Answers, Thought, sat_through }
 
 fn written(answers: [Str]) -> List<Text> {
   var session = Interview.new(Afternoon.from_seed(1).guilty_mind())

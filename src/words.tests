@@ -1,4 +1,4 @@
-import ./players { Twin, chars_of }
+import ./spellings { Twin, chars_of }
 
 fn things(answer: Str) -> Text {
   mentions_in(answer, Set()).map(mention => mention.thing).join(" ")
