@@ -1,11 +1,6 @@
 import ./memories { Afternoon }
 import ./players { Answers, Thought, sat_through, think_if_due }
-
-fn after(answers: [Str]) -> Interview {
-  var session = Interview.new(Afternoon.from_seed(1).guilty_mind())
-  for answer in answers { session.answer(answer) }
-  session
-}
+import ./samples { after }
 
 fn response(session: Interview, request: Str) -> Text { respond(session, request).join("\n") }
 

@@ -1,6 +1,5 @@
+import ./samples { on_the_roof }
 import ./transcript { Question, Reading }
-
-const truth = Afternoon { hideout: :roof, cutlery: :ruler, witness: :pigeon, blunder: :hid_swan }
 
 // The lines after an interview in which just these things jumped.
 fn after_jumps_at(things: [Str], has_fled: Bool = false) -> List<Text> {
@@ -12,7 +11,7 @@ fn after_jumps_at(things: [Str], has_fled: Bool = false) -> List<Text> {
     said: [],
   })
 
-  report_and_verdict(so_far, truth, has_fled)
+  report_and_verdict(so_far, on_the_roof, has_fled)
 }
 
 fn title(things: Str) -> Text? {

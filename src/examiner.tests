@@ -2,16 +2,15 @@ import ./interview { Interview }
 import ./memories { Afternoon, Blunder }
 import ./mind { Link, Mind }
 import ./players { Answers, sat_through }
+import ./samples { after, on_the_roof }
 
-fn afternoon(blunder: Blunder) -> Afternoon {
-  Afternoon { hideout: :roof, cutlery: :ruler, witness: :pigeon, blunder }
-}
+fn afternoon(blunder: Blunder) -> Afternoon { Afternoon { ..on_the_roof, blunder } }
 
 // The topics of the questions up to the one after the last answer.
-fn topics(take guilty: Mind, answers: [Str]) -> Text {
-  var session = Interview.new(guilty)
-  for answer in answers + [""] { session.answer(answer) }
-  session.transcript.flat_map(exchange => exchange.question.stressed).join(" ")
+fn topics(guilty: Mind, answers: [Str]) -> Text {
+  after(answers + [""], guilty).transcript
+    .flat_map(exchange => exchange.question.stressed)
+    .join(" ")
 }
 
 fn after_marmalade(answers: [Str]) -> Text {
@@ -136,8 +135,7 @@ test "the needle is read at just the words that he says in capitals" (
 }
 
 test "the line-ups find the true details" (truth: Afternoon) {
-  var session = Interview.new(truth.guilty_mind())
-  for _ in 0..question_count { session.answer("") }
+  session = after(List.filled(question_count, ""), truth.guilty_mind())
   readings = session.transcript.last_items(3).flat_map(exchange => exchange.asked)
   expect readings.filter(reading => reading.is_jump()).map(reading => reading.thing)
     == [truth.hideout.name, truth.cutlery.name, truth.witness.name]

@@ -1,10 +1,5 @@
 import ./memories { Afternoon }
-
-fn after(answers: [Str]) -> Interview {
-  var session = Interview.new(Afternoon.from_seed(1).guilty_mind())
-  for answer in answers { session.answer(answer) }
-  session
-}
+import ./samples { after, on_the_roof }
 
 test "an answer spreads nervousness from the question to what it mentions" {
   session = after(["Yes.", "My aunt gives it to her llama."])
@@ -35,9 +30,8 @@ test "rambling spreads less to each thing" {
 }
 
 test "an answer to a line-up links to the word that read highest, and to no other" {
-  truth = Afternoon { hideout: :lift, cutlery: :ruler, witness: :pigeon, blunder: :hid_swan }
-  var session = Interview.new(truth.guilty_mind())
-  for answer in List.filled(10, "No.") + ["A llama."] { session.answer(answer) }
+  truth = Afternoon { ..on_the_roof, hideout: :lift }
+  session = after(List.filled(10, "No.") + ["A llama."], truth.guilty_mind())
   expect ["llama", "basement", "cupboard", "lift", "roof"].map(
     each => session.mind_now().level(each)
   ) == [58, 0, 0, 66, 0]

@@ -1,12 +1,11 @@
 import ./doubts_model { doubted_by_model }
-import ./interview { Interview }
 import ./memories { Afternoon }
 import ./players { Answers, Thought, sat_through }
+import ./samples { after }
 
 fn written(answers: [Str]) -> List<Text> {
-  var session = Interview.new(Afternoon.from_seed(1).guilty_mind())
-  for answer in answers { session.answer(answer) }
-  write_up(session.transcript, theory.form_theory(session.transcript))
+  so_far = after(answers).transcript
+  write_up(so_far, theory.form_theory(so_far))
 }
 
 test "the report tells the theory, and cites the needle and the subject" {
@@ -69,7 +68,7 @@ test "a thing keeps the kind that it had when you first spoke of it clearly" {
 }
 
 test "he still has a finding if he doubts all that a thought made jump" {
-  var session = Interview.new(Afternoon.from_seed(1).guilty_mind())
+  var session = after([])
   _ = session.think("the cake")
   for things in ["a sock, a turnip", "a sock", "a turnip", "a sock, a turnip"] {
     session.answer("The weather, {things}.")

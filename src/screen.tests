@@ -1,4 +1,5 @@
 import ./mind { Link }
+import ./samples { after, on_the_roof }
 
 fn dial(level: Int) -> Text {
   gauge(Reading { thing: "jam", level }).trim_prefix("      JAM").trim()
@@ -25,9 +26,7 @@ test "/mind lists just what would jump, with the worst first" {
 }
 
 fn thought_after(answers: [Str]) -> Text? {
-  truth = Afternoon { hideout: :roof, cutlery: :ruler, witness: :pigeon, blunder: :hid_swan }
-  var session = Interview.new(truth.guilty_mind())
-  for answer in answers { session.answer(answer) }
+  session = after(answers, on_the_roof.guilty_mind())
   last = try asking(session, try session.question()).last()
   last.trim()
 }
@@ -41,8 +40,7 @@ test "a question brings to mind the first link from the word that read highest" 
 }
 
 test "a later question brings your thought to mind" {
-  var session = Interview.new(Afternoon.from_seed(3).guilty_mind())
-  session.answer("No.")
+  var session = after(["No."], Afternoon.from_seed(3).guilty_mind())
   _ = session.think("a turnip")
   session.answer("A turnip.")
   question = session.question() else panic("there's a third question")

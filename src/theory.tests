@@ -1,16 +1,9 @@
-import ./interview { Interview }
-import ./memories { Afternoon }
+import ./samples { after, on_the_roof }
 import ./transcript { Question }
-
-const truth = Afternoon { hideout: :roof, cutlery: :ruler, witness: :pigeon, blunder: :hid_swan }
 
 // The deed, place, tool, accomplice and motive. Once the answers run out, you say "No."
 fn concluded(answers: [Str]) -> Text {
-  var session = Interview.new(truth.guilty_mind())
-  while session.question() is not none {
-    session.answer(answers.get(session.transcript.size) else "No.")
-  }
-
+  session = after(answers + List.filled(13 - answers.size, "No."), on_the_roof.guilty_mind())
   form_theory(session.transcript).evidence().map(reading => reading.thing).join(" ")
 }
 
@@ -32,8 +25,7 @@ test "no amount of harping on a turnip outweighs the pin" {
 test "with no jumps, he has no theory" { expect form_theory([]).evidence().is_empty() }
 
 test "an object of your own outweighs the card that it was linked to" {
-  var session = Interview.new(truth.guilty_mind())
-  for answer in ["No.", "On a turnip.", "For tea."] { session.answer(answer) }
+  session = after(["No.", "On a turnip.", "For tea."], on_the_roof.guilty_mind())
   found = form_theory(session.transcript)
   expect found.deed == Reading { thing: "turnip", level: 50 }
   expect found.motive == Reading { thing: "marmalade", level: 58 }

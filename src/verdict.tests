@@ -1,4 +1,5 @@
 import ./players { Answer, Answers, Thought, sat_through, typed }
+import ./samples { on_the_roof }
 import ./transcript { Glossary, things_heard }
 
 // Answers the first questions that jump with these replies, and all others with "No."
@@ -89,16 +90,15 @@ test "nor is any one thing that's on your mind, with a story" {
 }
 
 test "nor can a thought make it so, wherever it falls" {
-  truth = Afternoon { hideout: :roof, cutlery: :ruler, witness: :pigeon, blunder: :hid_swan }
   answer = each("Maureen, a turnip, the shed, a tuba.", "Maureen, frosting, Accounts, a fork.")
   (thought, due) = (each("cake", "the lift", "a trowel", "a tuba"), each(0..13))
-  var session = Interview.new(truth.guilty_mind())
+  var session = Interview.new(on_the_roof.guilty_mind())
   for at in 0..13 {
     if at == due { expect session.think(thought) is :about(_) }
     session.answer(answer)
   }
 
-  expect mark(theory.form_theory(session.transcript), truth).verdict(has_fled: false)
+  expect mark(theory.form_theory(session.transcript), on_the_roof).verdict(has_fled: false)
     != :perfect_crime
 }
 
