@@ -1,22 +1,12 @@
 import ./doubts_model { doubted_by_model }
 import ./memories { Afternoon }
 import ./players { Answers, sat_through }
-import ./transcript { Question, Reading }
+import ./samples { exchange }
 
-// He stresses some words, and you name some things, or leave. Several words make a line-up.
+// He stresses some words, and you name some things, or leave. The needle lies still.
 fn turn(stressed: Str, named: Str?) -> Exchange {
-  words = stressed.words().map(word => "{word}")
-  Exchange {
-    question: Question {
-      purpose: if words.size > 1 { :line_up } else { :routine },
-      text: "",
-      stressed: words,
-    },
-    asked: words.map(thing => Reading { thing, level: 0 }),
-    answer: named,
-    mentions: [],
-    said: (named else "").words().map(thing => Reading { thing, level: 0 }),
-  }
+  said = (named else "").words().map(thing => (thing, 0))
+  Exchange { ..exchange(stressed, said: said), answer: named }
 }
 
 const twice: List<Exchange> = [turn("tea", "turnip shed"), turn("jam", "shed turnip")]
@@ -33,8 +23,9 @@ test "naming what he stressed isn't dragging it in, and an answer counts once" {
 }
 
 test "a thing of yours is invented if you name no other when he asks about it" {
-  expect objection([turn("tea", "llama"), turn("llama", each("", "llama"))])
-    == "LLAMA. And nothing to say about it. Invented, I think."
+  thing = each("llama", "jam")  // He has a card for jam.
+  expect objection([turn("tea", thing), turn(thing, each("", thing))])
+    == "{thing.upper_ascii()}. And nothing to say about it. Invented, I think."
 }
 
 test "it isn't invented if you back it up or leave, in a line-up, or if he brought it up" {

@@ -1,17 +1,8 @@
-import ./samples { on_the_roof }
-import ./transcript { Question, Reading }
+import ./samples { exchange, on_the_roof }
 
 // The lines after an interview in which just these things jumped.
 fn after_jumps_at(things: [Str], has_fled: Bool = false) -> List<Text> {
-  so_far = things.map(thing => Exchange {
-    question: Question { purpose: :routine, text: "", stressed: [thing] },
-    asked: [Reading { thing, level: 50 }],
-    answer: "",
-    mentions: [],
-    said: [],
-  })
-
-  report_and_verdict(so_far, on_the_roof, has_fled)
+  report_and_verdict(things.map(thing => exchange(thing, 50)), on_the_roof, has_fled)
 }
 
 fn title(things: Str) -> Text? {

@@ -1,74 +1,57 @@
 import ./doubts_model { doubted_by_model }
-import ./lexicon { Sense }
-import ./players { Answers, sat_through }
 import ./memories { Afternoon }
-import ./transcript { Question, Reading }
-import ./words { Mention }
-
-// He asks about a topic and gets this reading. Then you say some things, each with its own.
-fn turn(topic: Str, level: Int, said: [(Str, Int)] = []) -> Exchange {
-  purpose: Purpose = if Card.from_name(topic) is none { :volunteered } else { :routine }
-  Exchange {
-    question: Question { purpose, text: "", stressed: [topic] },
-    asked: [Reading { thing: topic, level }],
-    answer: "",
-    mentions: said.map(((thing, _)) => Mention {
-      thing,
-      sense: lexicon.sense_of(thing) else Sense { kind: :stray },
-    }),
-    said: said.map(((thing, reading)) => Reading { thing, level: reading }),
-  }
-}
+import ./players { Answers, sat_through }
+import ./samples { exchange }
 
 fn topic(so_far: [Exchange]) -> Text? { best_lead(so_far)?.thing }
 
 test "a reading of 30 is a lead, and 29 isn't" {
-  expect topic([turn("traffic", 30)]) == "jam"
-  expect topic([turn("traffic", 29, [("llama", 29)])]) is none
+  expect topic([exchange("traffic", 30)]) == "jam"
+  expect topic([exchange("traffic", 29, [("llama", 29)])]) is none
 }
 
 test "leads fade by 3 a question, and of equals he takes the first" {
-  expect topic([turn("traffic", 53), turn("fern", 50)]) == "jam"
-  expect topic([turn("traffic", 52), turn("fern", 50)]) == "mouse"
+  expect topic([exchange("traffic", 53), exchange("fern", 50)]) == "jam"
+  expect topic([exchange("traffic", 52), exchange("fern", 50)]) == "mouse"
 }
 
 test "your own leads start 4 higher" {
-  expect topic([turn("traffic", 57), turn("fern", 0, [("llama", 50)])]) == "jam"
-  expect topic([turn("traffic", 56), turn("fern", 0, [("llama", 50)])]) == "llama"
+  expect topic([exchange("traffic", 57), exchange("fern", 0, [("llama", 50)])]) == "jam"
+  expect topic([exchange("traffic", 56), exchange("fern", 0, [("llama", 50)])]) == "llama"
 }
 
 test "he takes the last noun of an answer during a jump, or else its last word" {
-  expect topic([turn("traffic", 50, [("llama", 0), ("tuba", 0), ("wobble", 0)])]) == "tuba"
-  expect topic([turn("traffic", 50, [("wibble", 0), ("wobble", 0)])]) == "wobble"
-  expect topic([turn("traffic", 50, [("llama", 0), ("traffic", 0)])]) == "llama"
-  expect topic([turn("traffic", 50, [("llama", 0), ("tuba", 0)]), turn("tuba", 0)]) == "jam"
+  expect topic([exchange("traffic", 50, [("llama", 0), ("tuba", 0), ("wobble", 0)])]) == "tuba"
+  expect topic([exchange("traffic", 50, [("wibble", 0), ("wobble", 0)])]) == "wobble"
+  expect topic([exchange("traffic", 50, [("llama", 0), ("traffic", 0)])]) == "llama"
+  expect topic([exchange("traffic", 50, [("llama", 0), ("tuba", 0)]), exchange("tuba", 0)]) == "jam"
 }
 
 test "after two of your topics, only the pin keeps him from his cards" {
-  led = [turn("traffic", 40), turn("llama", 0)]
-  expect topic(led + [turn("fern", 0, [("shed", 99)])]) == "shed"
-  expect topic(led + [turn("tuba", 0, [("shed", 99)])]) == "jam"
-  expect topic(led + [turn("tuba", 0, [("shed", 100)])]) == "shed"
+  led = [exchange("traffic", 40), exchange("llama", 0)]
+  expect topic(led + [exchange("fern", 0, [("shed", 99)])]) == "shed"
+  expect topic(led + [exchange("tuba", 0, [("shed", 99)])]) == "jam"
+  expect topic(led + [exchange("tuba", 0, [("shed", 100)])]) == "shed"
 }
 
 // Drags a thing in twice, while the needle lies still.
 fn rehearsing(thing: Str) -> List<Exchange> {
-  [turn("weather", 0, [(thing, 0)]), turn("stapler", 0, [(thing, 0)])]
+  [exchange("weather", 0, [(thing, 0)]), exchange("stapler", 0, [(thing, 0)])]
 }
 
 test "he drops your lead to a thing that he doubts, and takes no other word in its place" {
-  last = turn("traffic", 50, [("llama", 0), ("tuba", each(0, 60))])
+  last = exchange("traffic", 50, [("llama", 0), ("tuba", each(0, 60))])
   expect topic(rehearsing("tuba") + [last]) == "jam"
   expect topic(rehearsing("llama") + [last]) == "tuba"
 }
 
 test "a lead that you gave him before the doubt is dropped too" {
-  expect topic([turn("traffic", 50, [("tuba", 90)])] + rehearsing("tuba")) == "jam"
+  expect topic([exchange("traffic", 50, [("tuba", 90)])] + rehearsing("tuba")) == "jam"
 }
 
 test "his cards still lead from a doubted thing, and to one" {
-  expect topic(rehearsing("traffic") + [turn("fern", 0, [("traffic", 50)])]) == "jam"
-  lead = best_lead(rehearsing("jam") + [turn("traffic", 50, [("jam", 0)])])
+  expect topic(rehearsing("traffic") + [exchange("fern", 0, [("traffic", 50)])]) == "jam"
+  lead = best_lead(rehearsing("jam") + [exchange("traffic", 50, [("jam", 0)])])
   expect lead == Lead { thing: "jam", purpose: :follow_up("traffic"), strength: 50 }
 }
 

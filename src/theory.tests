@@ -1,5 +1,4 @@
-import ./samples { after, on_the_roof }
-import ./transcript { Question }
+import ./samples { after, exchange, on_the_roof }
 
 // The deed, place, tool, accomplice and motive. Once the answers run out, you say "No."
 fn concluded(answers: [Str]) -> Text {
@@ -31,18 +30,10 @@ test "an object of your own outweighs the card that it was linked to" {
   expect found.motive == Reading { thing: "marmalade", level: 58 }
 }
 
-// He asks about each of these things, and gets that reading.
-fn asked_about(readings: [(Str, Int)]) -> List<Exchange> {
-  readings.map(((thing, level)) => Exchange {
-    question: Question { purpose: :routine, text: "", stressed: [thing] },
-    asked: [Reading { thing, level }],
-    answer: "",
-    mentions: [],
-    said: [],
-  })
+// The deed, once he has asked about each of these things and got that reading.
+fn deed_after(readings: [(Str, Int)]) -> Text? {
+  form_theory(readings.map(((thing, level)) => exchange(thing, level))).deed?.thing
 }
-
-fn deed_after(readings: [(Str, Int)]) -> Text? { form_theory(asked_about(readings)).deed?.thing }
 
 test deed_after {
   [("jam", 29)]                           => none
@@ -60,15 +51,7 @@ test deed_after {
 // His theory after you've dragged a thing in at each of these readings, and jam has read this
 // level.
 fn after_dragging(thing: Str, levels: [Int], jam: Int) -> Theory {
-  form_theory(
-    levels.map(level => Exchange {
-      question: Question { purpose: :routine, text: "", stressed: ["fern"] },
-      asked: [Reading { thing: "fern", level: 0 }],
-      answer: "",
-      mentions: [],
-      said: [Reading { thing, level }],
-    }) + asked_about([("jam", jam)])
-  )
+  form_theory(levels.map(level => exchange("fern", 0, [(thing, level)])) + [exchange("jam", jam)])
 }
 
 test "he goes by a doubted thing's first reading, and it's no suspect if that was no jump" {
