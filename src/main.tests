@@ -91,7 +91,7 @@ test "you're told, and judged on, the afternoon that's on your mind" (seed: Int)
   })
 }
 
-test "a twitch is shown too, and /mind keeps up with your answers" {
+test "a twitch in your answer is shown, and /mind keeps up with your answers" {
   with_game(() => {
     output = played(["Yes.", "My office llama.", "/mind"])
     expect output.contains("OFFICE      [=====/...............]  26  twitches")
@@ -149,7 +149,7 @@ test "all that he says and writes is what the transcript gives" (seed: Int, answ
   })
 }
 
-test "the elevator is the lift, and he knows it" {
+test "a word from the list can give away the real place" {
   with_game(() => {
     output = played(["The elevator, or the lift.", "/quit"], seed: 4)
     expected = """
@@ -163,7 +163,7 @@ test "the elevator is the lift, and he knows it" {
   })
 }
 
-test "gateaux in the cellar are the gateau in the basement" {
+test "words from the list are read and linked as their partners" {
   with_game(() => {
     output = played(["Gateaux in the cellar, a closet or the rooftop.", "/quit"], seed: 6)
     expected = """
@@ -235,7 +235,7 @@ const prize_turnip: List<Text> = [
   "Only my sponge.",
 ]
 
-test "it's still the perfect crime if he took the sponge for the motive" {
+test "the cake as his motive doesn't spoil the perfect crime, and the ending owns up to it" {
   with_game(() => {
     output = unwrapped(played(prize_turnip, seed: 3))
     expect output.contains("The motive, as so often, was the SPONGE.")
@@ -246,7 +246,7 @@ test "it's still the perfect crime if he took the sponge for the motive" {
   })
 }
 
-test "you still get away with it if he took the gateau for the motive" {
+test "the cake as his motive doesn't get you caught, and the ending owns up to it" {
   with_game(() => {
     start: List<Text> =
       ["Frosting.", "Frosting on a turnip.", "Like a carpet."] + List.filled(4, "No.")
@@ -261,7 +261,7 @@ test "you still get away with it if he took the gateau for the motive" {
   })
 }
 
-test "a sponge that's only in his quotation doesn't change the ending" {
+test "a word for the cake that's only in his quotation doesn't change the ending" {
   with_game(() => {
     last = "A sponge, a turnip, frosting, the shed, a tuba, Maureen."
     decoys: List<Text> = ["Maureen, the shed, a tuba, frosting.", "A turnip.", "A sock."]
@@ -273,7 +273,7 @@ test "a sponge that's only in his quotation doesn't change the ending" {
 
 const offer = "To see why it moved, type a question's number, or 'all'. /quit leaves."
 
-test "a slip after the chart just brings the offer again" {
+test "after the chart, a line that asks for nothing just brings the offer again" {
   with_game(() => {
     expected = """
          2. MARMALADE   [===========/.........]  58  JUMPS
@@ -508,7 +508,7 @@ test "he forgets an invented accomplice" {
   })
 }
 
-test "leaving isn't having nothing to say" {
+test "leaving when he asks about your thing doesn't make him doubt it" {
   with_game(() => {
     replies: List<Text> = [
       "Yes.",
@@ -592,7 +592,7 @@ test "doubting the real implement and witness doesn't clear them" {
   })
 }
 
-test "ties go to the earliest, and long lists wrap" {
+test "of equal suspects the earliest comes first, and long lists wrap" {
   with_game(() => {
     replies: List<Text> = [
       "Friday, a turnip, a sock, a banana, a potato, a sausage, a lemon, "
@@ -632,7 +632,7 @@ test "ties go to the earliest, and long lists wrap" {
   })
 }
 
-test "a story that's backed up is still the perfect crime" {
+test "he believes a story that's backed up and not rehearsed" {
   with_game(() => {
     replies: List<Text> = [
       "Fine. Maureen gave me a tuba, in the shed.",
@@ -674,7 +674,7 @@ test "a story that's backed up is still the perfect crime" {
   })
 }
 
-test "a doubted accomplice stays if her first reading jumped" {
+test "a doubted thing stays a suspect if its first reading jumped" {
   with_game(() => {
     replies: List<Text> = ["Maureen, the shed, a tuba.", "Maureen."] + List.filled(11, "No.")
     expected = """
@@ -694,7 +694,7 @@ test "a doubted accomplice stays if her first reading jumped" {
   })
 }
 
-test "a doubted turnip gives way to a prize" {
+test "a doubted decoy loses the deed to the next suspect" {
   with_game(() => {
     expected = """
       PELL: TURNIP. That makes three times. Rehearsed, I think.
@@ -713,7 +713,7 @@ test "a doubted turnip gives way to a prize" {
   })
 }
 
-test "a rehearsed story gets you caught" {
+test "he drops a rehearsed story for the real details" {
   with_game(() => {
     story: List<Text> = ["Friday, a turnip, the shed, a tuba, Gerald."]
       + List.filled(11, "A turnip, the shed, a tuba, Gerald.")
@@ -778,7 +778,7 @@ test "/think takes one thing, once, in any case of letters" {
   })
 }
 
-test "the rest of the line is read as an answer is, capitals and all" {
+test "what follows /think is read as an answer is, capitals and all" {
   with_game(() => {
     expect played([each("/think of Ahmed", " /Think\tMr Ahmed's ")]).contains("hard about AHMED.")
     expect played(["/think of ahmed"]).contains("(Think of just one thing.)")
@@ -950,7 +950,7 @@ test "after the chart, /think just brings the offer again" {
   })
 }
 
-test "think of wombats and say a wombat, and the needle jumps at his word for it" {
+test "a thought's plural is the same thing as the singular that you later say" {
   with_game(() => {
     rest: List<Text> = ["A wombat.", "/mind", "Wombats in a hat.", "/quit", "all"]
     plural = played(["Yes.", "/think wombats"] + rest).cut_text("YOU:  A wombat.").1
@@ -1102,7 +1102,7 @@ test "any mix of invisible characters at the ends of any lines changes nothing" 
   })
 }
 
-test "an abandoned gazebo is a place, and a borrowed theremin an implement" {
+test "a thing takes its kind past words in -ly or -ed that follow its article" {
   with_game(() => {
     start: List<Text> = [
       "Yes.",
@@ -1122,7 +1122,7 @@ test "an abandoned gazebo is a place, and a borrowed theremin an implement" {
   })
 }
 
-test "an adverb after the gazebo leaves it the place" {
+test "an adverb after a thing ends its phrase, so the thing keeps its kind" {
   with_game(() => {
     output = unwrapped(played(["Yes.", "I sat in the gazebo quietly munching.", "/notes"], seed: 4))
     expect output.contains("(Your nerves spread to GAZEBO 50, MUNCHING 50.)")
@@ -1131,7 +1131,7 @@ test "an adverb after the gazebo leaves it the place" {
   })
 }
 
-test "mr brown is the accomplice, and the mrs is no one" {
+test "after Mr or Mrs a name needs no capital, and small talk names no one" {
   with_game(() => {
     replies: List<Text> = [
       "Yes.",
@@ -1148,7 +1148,7 @@ test "mr brown is the accomplice, and the mrs is no one" {
   })
 }
 
-test "MR. HIGGINS keeps watch" {
+test "a title and a name in capitals throughout make a person" {
   with_game(() => {
     expect unwrapped(played(["Yes.", "MR. HIGGINS"], seed: 3)).contains("while HIGGINS kept watch.")
   })

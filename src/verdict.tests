@@ -23,7 +23,7 @@ const story = "I was in the shed with Gerald and a trombone."
 
 test "plain denials get you caught" (truth: Afternoon) { expect outcome(truth, [], 0) == :caught }
 
-test "a good story at the last moment spoils his case" (truth: Afternoon) {
+test "a story that's told at the pin leaves him the cake but no true detail" (truth: Afternoon) {
   // He asks about the last thing, and doubts it, so that mustn't be part of the story.
   expect outcome(truth, ["{story} And a turnip."], 100) == :not_proven
 }
@@ -44,7 +44,7 @@ test "letting him close and then leading him off is the perfect crime" (truth: A
   expect outcome(truth, replies, 30) == :perfect_crime
 }
 
-test "calling it a gateau fools nobody" (truth: Afternoon) {
+test "the gateau as the deed counts as the cake" (truth: Afternoon) {
   found = Theory {
     deed: Reading { thing: "gateau", level: 96 },
     motive: none,
@@ -60,7 +60,7 @@ fn repeating(truth: Afternoon, answer: Str) -> Verdict {
   outcome(truth, List.filled(13, answer), 0)
 }
 
-test "a rehearsed story no longer hides every detail" (truth: Afternoon) {
+test "a story that's told at every question leaves him some of the truth" (truth: Afternoon) {
   expect repeating(truth, "Friday, a turnip, the shed, a tuba, Gerald.") is :caught | :got_away
 }
 
@@ -81,7 +81,7 @@ test "the same answer to all thirteen questions is never the perfect crime" (
   }
 }
 
-test "nor is any one thing that's on your mind, with a story" {
+test "repeating a story with any one thing that's on your mind is never the perfect crime" {
   truth = Afternoon.from_seed(each(0..4))
   for link in truth.guilty_mind().links {
     expect repeating(truth, "{link.things[0]}, a turnip, the shed, a tuba, Gerald.")
@@ -89,7 +89,7 @@ test "nor is any one thing that's on your mind, with a story" {
   }
 }
 
-test "nor can a thought make it so, wherever it falls" {
+test "a thought at any question doesn't make a repeated answer the perfect crime" {
   answer = each("Maureen, a turnip, the shed, a tuba.", "Maureen, frosting, Accounts, a fork.")
   (thought, due) = (each("cake", "the lift", "a trowel", "a tuba"), each(0..13))
   var session = Interview.new(on_the_roof.guilty_mind())
