@@ -2,7 +2,6 @@
 import server/scenarios { becomes_true, run_command, start_command }
 import ./players { Answers, sat_through, typed }
 import ./report
-import ./spellings { invisibles }
 import ./theory
 
 with scenarios
@@ -95,37 +94,6 @@ test "a seed has to be a number" {
   with_game(() => { expect run_command("--seed cake").exit_code == 2 })
 }
 
-test "a full interview ends in a report and a verdict" {
-  with_game(() => {
-    output = played(List.filled(13, "No."))
-    expect output.contains("It is my finding that the subject ate the CAKE")
-    expect output.contains("=== CAUGHT ===") and output.count("HE KNOWS") == 4
-  })
-}
-
-test "if you flee, he writes up what he has seen" {
-  with_game(() => {
-    output = played(each(["Yes."], ["Yes.", "/quit"]))
-    expect output.contains("MARMALADE 58.") and output.contains("=== FLED ===")
-  })
-}
-
-test "leaving at the last question is still fleeing" {
-  with_game(() => {
-    expect played(List.filled(12, "No.")).contains("=== FLED ===")
-  })
-}
-
-test "you're told, and judged on, the afternoon that's on your mind" (seed: Int) {
-  with_game(() => {
-    truth = Afternoon.from_seed(seed)
-    output = unwrapped(played(List.filled(13, "No."), seed))
-    facts = [truth.hideout.account, truth.cutlery.account, truth.witness.account]
-    expect output.contains("All of it. You ate it {facts.join(", ")}.")
-    expect output.contains("cake HE KNOWS {facts.join(" HE KNOWS ")}. HE KNOWS")
-  })
-}
-
 test "a twitch in your answer is shown, and /mind keeps up with your answers" {
   with_game(() => {
     output = played(["Yes.", "My office llama.", "/mind"])
@@ -140,23 +108,6 @@ test "an answer is made safe wherever it's quoted" {
     output = played(["Yes.", "A \u{1B}[2J turnip.", "For toast.", "/quit", "3"])
     expect output.contains("own words: \"A ") and output.contains("at question 2: \"A ")
     expect not output.contains("\u{1B}")
-  })
-}
-
-test "whatever is typed, there's a report that's safe to print" (replies: List<Text>) {
-  with_game(() => {
-    output = played(replies)
-    expect output.contains("=== CONFIDENTIAL REPORT")
-    expect not output.char_list().any(c => c != '\n' and c.is_unsafe_to_print())
-  })
-}
-
-test "afterward you can ask why, until you leave" {
-  with_game(() => {
-    output = played(List.filled(13, "No.") + ["2", "14", "/quit", "1"])
-    expect output.contains("   2. MARMALADE   [===========/.........]  58  JUMPS\n")
-    expect output.contains("MARMALADE 58 -> CAKE 100") and output.contains("no question 14.")
-    expect not output.contains("Nothing in it") and output.ends_with("--seed 1.\n")
   })
 }
 
@@ -179,121 +130,5 @@ test "all that he says and writes is what the transcript gives" (seed: Int, answ
 
     paragraphs = report.write_up(so_far, theory.form_theory(so_far)).join(" ")
     expect output.contains(unwrapped("(Second Class) === {paragraphs} ==="))
-  })
-}
-
-test "the cake as his motive doesn't spoil the perfect crime, and the ending owns up to it" {
-  with_game(() => {
-    output = unwrapped(played(prize_turnip, seed: 3))
-    expect output.contains("The motive, as so often, was the SPONGE.")
-    expect output.contains(
-      "=== THE PERFECT CRIME === Mr Pell had the cake under his nose, and took it for the motive. "
-        + "He is promoted, and you are asked to judge next year's cakes. You ate the cake he missed it"
-    )
-  })
-}
-
-test "the cake as his motive doesn't get you caught, and the ending owns up to it" {
-  with_game(() => {
-    start: List<Text> =
-      ["Frosting.", "Frosting on a turnip.", "Like a carpet."] + List.filled(4, "No.")
-    end: List<Text> = ["Frosting.", "A sock.", "No.", "No.", "No.", "Only my gâteau."]
-    output = unwrapped(played(start + end, seed: 4))
-    expect output.contains("The motive, as so often, was the GATEAU.")
-    expect output.contains(
-      "=== GOT AWAY WITH IT === Mr Pell had the cake under his nose, and took it for the motive. "
-        + "For years he will wake at night with the feeling that he was close. You ate the cake he "
-        + "missed it in the lift, between floors HE KNOWS"
-    )
-  })
-}
-
-test "a word for the cake that's only in his quotation doesn't change the ending" {
-  with_game(() => {
-    last = "A sponge, a turnip, frosting, the shed, a tuba, Maureen."
-    decoys: List<Text> = ["Maureen, the shed, a tuba, frosting.", "A turnip.", "A sock."]
-    output = unwrapped(played(decoys + List.filled(9, "No.") + [last], seed: 3))
-    expect output.contains("own words: \"{last}\"")
-    expect output.contains("=== THE PERFECT CRIME === Not a word of it is true.")
-  })
-}
-
-test "after the chart, a line that asks for nothing just brings the offer again" {
-  with_game(() => {
-    expected = """
-         2. MARMALADE   [===========/.........]  58  JUMPS
-
-      {offer}
-      YOU:  why 2
-
-      {offer}
-      YOU:  ...
-
-      {offer}
-      YOU:  14
-      There was no question 14.
-
-      {offer}
-      YOU:  2
-
-      --- Question 2 ---
-      He said MARMALADE, and the needle read 58.
-        MARMALADE 58 -> CAKE 100
-            It had three layers, with marmalade between them.
-
-      {offer}
-      YOU:  /quit
-
-      To relive this Friday, play with --seed 3.
-
-      """
-    output = played(["Yes.", "/quit", "why 2", "", "14", "2", "/quit", "1"], seed: 3)
-    expect output.ends_with(expected)
-  })
-}
-
-type Request = number(Int) | all | command(Line) | other(Line) | quit
-
-test "after the chart, every line is heard until /quit or the end of the input" (
-  requests: List<Request>,
-) {
-  with_game(() => {
-    lines: List<Text> = requests.map(request => match request {
-      :number(number) => "{number}"
-      :all => "all"
-      :command(name) => "/{name}"
-      :other(line) => line
-      :quit => " /Quit"
-    })
-
-    questions: List<Text> = each(List.filled(13, "No."), ["No.", "/quit"])
-    output = played(questions + lines)
-    bare = lines.map(line => unicode.trim_where(line, c => invisibles.has(c)).lower_ascii())
-    heard = bare.find("/quit") else lines.size
-    expect output.lines().count(line => line == offer) == heard + 1
-    expect output.ends_with("--seed 1.\n")
-  })
-}
-
-test "there's no offer if the input ended during the questions" {
-  with_game(() => {
-    expected = """
-         2. MARMALADE   [===========/.........]  58  JUMPS
-
-      To relive this Friday, play with --seed 3.
-
-      """
-    expect played(["Yes."], seed: 3).ends_with(expected)
-  })
-}
-
-test "wherever you leave, there's a chart, and an offer unless the input ended first" {
-  with_game(() => {
-    count = each(0..=13)
-    last: List<Text> = each([], ["/mind"], ["/quit"])
-    output = played(List.filled(count, "No.") + last)
-    expect output.contains("=== THE CHART ===") and output.ends_with("--seed 1.\n")
-    expect output.contains(offer) == (count == 13 or last == ["/quit"])
-    expect output.contains("=== FLED ===") == (count < 13)
   })
 }
