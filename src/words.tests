@@ -219,6 +219,13 @@ test "a stop ends a sentence after any word that only ends like a title" (stem: 
   }
 }
 
+test "a stop ends a sentence unless it comes straight after the title" {
+  for title in "{any_mr} Dr".words() {
+    expect things("They call me '{title}'. Certainly not.") == ""
+    expect things("They call me '{title}. Certainly not.'") == "certainly"
+  }
+}
+
 test "a noun that ends like a verb or an adverb is still a thing" {
   expect things("Emily quietly hoarded seaweed, and so did Ethelred") == "emily seaweed ethelred"
   expect things("a fly, a sled") == "fly sled"

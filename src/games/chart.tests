@@ -1,7 +1,7 @@
 // Whole games that go on after the chart, where you can ask why the needle moved.
 import unicode
 import server/scenarios
-import ../main { Line, offer, played, with_game }
+import ../main { Line, offer, played, unwrapped, with_game }
 import ../spellings { invisibles }
 
 with scenarios
@@ -14,6 +14,22 @@ test "afterward you can ask why, until you leave" {
     expect output.contains("   2. MARMALADE   [===========/.........]  58  JUMPS\n")
     expect output.contains("MARMALADE 58 -> CAKE 100") and output.contains("no question 14.")
     expect not output.contains("Nothing in it") and output.ends_with("--seed 1.\n")
+  })
+}
+
+test "an explanation cuts a long answer short, and his report quotes all of it" {
+  with_game(() => {
+    answer = "Only with my llama, {"and not very often, ".repeat(10)}I must say."
+    expected = """
+        LLAMA 50 -> MARMALADE 58
+            You tied them together at question 2: "Only with my llama, and not very
+            often, and not very often, and not very often, and not very often, and
+            not very often, and not very often, and not very often, and not very
+            often, and not very often, ..."
+        MARMALADE 58 -> CAKE 100
+      """
+    output = played(["Yes.", answer, "It hates cake.", "/quit", "3", "/quit"])
+    expect output.contains(expected) and unwrapped(output).contains("own words: \"{answer}\"")
   })
 }
 

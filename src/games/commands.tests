@@ -1,6 +1,6 @@
 // Whole games that tell commands from answers, whatever invisible characters come with them.
-import server/scenarios
-import ../main { Line, played, with_game }
+import server/scenarios { run_command }
+import ../main { Line, offer, played, with_game }
 import ../players { Answer, Turn, Word, typed }
 import ../spellings { invisibles }
 
@@ -51,6 +51,14 @@ test "a blank line is a silent answer, and spaces don't hide a command" {
     output = played(["", "  /MIND ", " /quit"])
     expect output.contains("YOU:  ...\n") and output.contains("PELL: Subject says nothing.")
     expect output.contains("(Try not to think") and not output.contains("Question 3")
+  })
+}
+
+test "a line can end in CR LF, and the last one needs no ending" {
+  with_game(() => {
+    outcome = run_command("--seed 5", input: "Yes.\r\nA turnip.\r\n/quit")
+    expect outcome.exit_code == 0 and outcome.stdout == played(["Yes.", "A turnip.", "/quit"], 5)
+    expect outcome.stdout.ends_with("{offer}\n\nTo relive this Friday, play with --seed 5.\n")
   })
 }
 

@@ -1,6 +1,6 @@
 // Whole games that end in his report and a verdict.
 import server/scenarios
-import ../main { played, prize_turnip, unwrapped, with_game }
+import ../main { beliefs_in, played, prize_turnip, unwrapped, with_game }
 import ../memories { Afternoon }
 
 with scenarios
@@ -30,9 +30,59 @@ test "if you flee, he writes up what he has seen" {
   })
 }
 
+test "if the needle never jumped, he has no finding and there's nothing to explain" {
+  with_game(() => {
+    expected = """
+      The needle never jumped. Either the subject is innocent or it was not plugged
+      in.
+
+      === FLED ===
+      """
+    output = played(["/help", "/quit", "1", "/quit"], seed: 2)
+    expect output.contains(expected) and output.count("he missed it") == 4
+    expect output.contains("--- Question 1 ---\nNothing in it led to the cake, at the time.\n")
+  })
+}
+
 test "leaving at the last question is still fleeing" {
   with_game(() => {
     expect played(List.filled(12, "No.")).contains("=== FLED ===")
+  })
+}
+
+test "the cake with no true detail is not proven" {
+  with_game(() => {
+    noes: List<Text> = List.filled(6, "No.")
+    story = "I was in the shed with Gerald and a trombone. And a turnip."
+    expected = """
+      The needle does not lie: CAKE 100, SHED 92, TROMBONE 92, GERALD 92, ICING 88.
+      P.S. I was not taken in by TURNIP.
+      === NOT PROVEN ===
+      """
+    output = played(noes + [story] + noes + ["/quit"], seed: 3)
+    expect beliefs_in(output).ends_with(expected) and output.count("HE KNOWS") == 1
+    expect unwrapped(output).contains(
+      "=== NOT PROVEN === He has the cake, but the rest is so plainly nonsense that Personnel "
+        + "throws the case out. Nobody leaves you alone with a biscuit again. You ate the cake HE KNOWS"
+    )
+  })
+}
+
+test "you get away with it if he has the details but not the cake" {
+  with_game(() => {
+    start: List<Text> = ["Yes.", "A turnip.", "Marmalade in a sock.", "No.", "No."]
+    decoys: List<Text> = ["A hat.", "A banana, a pie.", "An egg.", "A boat."]
+    expected = """
+      The needle does not lie: EGG 78, ROOF 66, TROWEL 60, PIGEON 52, RIBBON 86.
+      P.S. I was not taken in by SOCK.
+      === GOT AWAY WITH IT ===
+      """
+    output = played(start + decoys + List.filled(4, "No.") + ["/quit"], seed: 3)
+    expect beliefs_in(output).ends_with(expected) and output.count("HE KNOWS") == 3
+    expect unwrapped(output).contains(
+      "=== GOT AWAY WITH IT === The cake is never mentioned. But some of it was true, and for years "
+        + "Mr Pell will wake at night with the feeling that he was close. You ate the cake he missed it"
+    )
   })
 }
 

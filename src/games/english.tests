@@ -100,6 +100,17 @@ test "a word from the list changes nothing but the echo and quotations" (
   })
 }
 
+test "a word of no clear kind can be the crime, and his finding has it in quotes" {
+  with_game(() => {
+    replies: List<Text> = ["The lift, wobble.", "Wobble, a tuba.", "/notes", "/quit", "/quit"]
+    output = unwrapped(played(replies, seed: 4))
+    expect output.contains("Crime: WOBBLE 58 Place: LIFT 70 Implement: TUBA 58 Accomplice: -")
+    expect output.contains(
+      "the subject committed an act known in criminal circles as 'WOBBLE', somewhere about the LIFT,"
+    )
+  })
+}
+
 test "a thing takes its kind past words in -ly or -ed that follow its article" {
   with_game(() => {
     start: List<Text> = [
@@ -156,6 +167,14 @@ test "a word that only ends like a title ends its sentence" {
   with_game(() => {
     output = played(["Yes.", "Only at ATMs. Certainly not."], seed: 3)
     expect output.contains("(Your nerves spread to ATMS 50.)")
+  })
+}
+
+test "a stop after a quoted title ends its sentence" {
+  with_game(() => {
+    output = played(["Yes.", "They call me 'Mr'. Certainly not.", "/notes", "/quit", "/quit"], 3)
+    expect output.contains("Certainly not.\n      (You named nothing,")
+    expect output.contains("Accomplice: -\n") and output.contains("acting alone.")
   })
 }
 

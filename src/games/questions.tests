@@ -10,7 +10,10 @@ import ../theory
 with scenarios
 
 test "a seed has to be a number" {
-  with_game(() => { expect run_command("--seed cake").exit_code == 2 })
+  with_game(() => {
+    outcome = run_command("--seed cake")
+    expect outcome.exit_code == 2 and outcome.stdout == "" and outcome.stderr.contains("--seed")
+  })
 }
 
 test "each question is shown before its answer is read" {
