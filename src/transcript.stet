@@ -56,8 +56,7 @@ pub fn Glossary.new(transcript: [Exchange]) -> Glossary {
   var guesses = Map<Text, Sense>()
   for exchange in transcript {
     for mention in exchange.mentions {
-      edit sense = guesses.get_or_insert(mention.thing, mention.sense)
-      if sense.kind is :stray { sense = mention.sense }
+      words.note_sense(edit guesses, mention.thing, mention.sense)
     }
   }
 

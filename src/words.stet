@@ -17,12 +17,17 @@ pub fn mentions_in(answer: Str, heard: Set<Text>) -> List<Mention> {
     for mention in clause_mentions(clause, heard) {
       thing = number_forms(mention.thing).first_where(form => heard.has(form) or found.has(form))
         else mention.thing
-      edit sense = found.get_or_insert(thing, mention.sense)
-      if sense.kind is :stray { sense = mention.sense }
+      note_sense(edit found, thing, mention.sense)
     }
   }
 
   found.map((thing, sense) => Mention { thing, sense })
+}
+
+// A thing keeps the first clear kind that it's given, within an answer and from one to the next.
+pub fn note_sense(edit senses: Map<Text, Sense>, thing: Str, sense: Sense) {
+  edit kept = senses.get_or_insert(thing, sense)
+  if kept.kind is :stray { kept = sense }
 }
 
 // The thing's singular or plural, if that has been heard and the thing itself hasn't.
