@@ -27,10 +27,27 @@ pub fn is_filler(word: Str) -> Bool { fillers.has(word) or word.ends_with("n't")
 
 pub fn is_adjective(word: Str) -> Bool { adjectives.has(word) }
 
-pub fn is_title(word: Str) -> Bool { title_words.words().has(word) }
+// A sure title is one however it's typed, and the name after it needs no capital. Most of the
+// others are ordinary words too, as in "I miss brown bread". A short one can be written with a
+// stop.
+pub table Title | spelling: Str | is_sure: Bool | is_short: Bool {
+  mr            | "Mr"          | true          | true
+  mrs           | "Mrs"         | true          | true
+  ms            | "Ms"          | true          | true
+  dr            | "Dr"          | false         | true
+  madam         | "Madam"       | false         | false
+  miss          | "Miss"        | false         | false
+  mister        | "Mister"      | false         | false
+  sir           | "Sir"         | false         | false
+}
 
-// The other titles are ordinary words too, as in "I miss brown bread".
-pub fn is_sure_title(word: Str) -> Bool { word is "mr" | "mrs" | "ms" }
+pub fn title_of(typed: Str) -> Title? { Title.from_name(typed.lower_ascii()) }
+
+// Whether a stop straight after this word belongs to a title, as in "Dr." or "MRS.".
+pub fn takes_stop(typed: Str) -> Bool {
+  title = title_of(typed) else return false
+  title.is_short and (title.is_sure or typed == title.spelling)
+}
 
 const senses = all_senses()
 const adjectives = Set.of(adjective_words.words().map(word => "{word}"))
@@ -114,7 +131,7 @@ const number_words = """
   o'clock
   """
 
-const title_words = "dr madam miss mister mr mrs ms sir"
+const title_words = Title.all.map(title => title.name).join(" ")
 
 const filler_words = """
   a able about above across actually admit adore after afternoon again against ago ah aint all

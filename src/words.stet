@@ -67,7 +67,9 @@ fn without_title_stops(text: Str) -> Text {
 fn ends_in_short_title(text: Str) -> Bool {
   (_, run) = unicode.split_suffix_where(text, c => is_in_word(c))
   word = words_of(run).last() else return false
-  run.ends_with(word) and (lexicon.is_sure_title(word.lower_ascii()) or word == "Dr")
+
+  // `words_of` drops a closing quote, but the stop in "They call me 'Mr'." does end its sentence.
+  run.ends_with(word) and lexicon.takes_stop(word)
 }
 
 // The small words before an unknown one hint at what it is: "in the gazebo" is a place.
@@ -96,14 +98,14 @@ fn clause_mentions(clause: Str, heard: Set<Text>) -> List<Mention> {
   words = words_of(clause)
   for at, typed in words {
     word = without_suffix(without_case(typed))
-    before = if at > 0 { words[at - 1].lower_ascii() } else { "" }
+    title = if at > 0 { lexicon.title_of(words[at - 1]) } else { none }
 
     // "mr brown" needs no capital, but "the mrs loves it" names no one.
-    is_titled = lexicon.is_sure_title(before) and not names_nothing(word, is_name: false, heard)
+    is_titled = title?.is_sure == true and not names_nothing(word, is_name: false, heard)
     is_name = is_titled or (at > 0 and is_capitalized(typed))
 
     // An adjective is no thing, unless it's someone's name, as in "Mr Brown".
-    is_surname = is_name and lexicon.is_title(before)
+    is_surname = is_name and title is not none
     if lexicon.is_adjective(word) and not is_surname and not heard.has(word) { continue }
     known = known_thing(word)
     if known is none and names_nothing(word, is_name, heard) {
