@@ -27,9 +27,8 @@ pub fn is_filler(word: Str) -> Bool { fillers.has(word) or word.ends_with("n't")
 
 pub fn is_adjective(word: Str) -> Bool { adjectives.has(word) }
 
-// A sure title is one however it's typed, and the name after it needs no capital. Most of the
-// others are ordinary words too, as in "I miss brown bread". A short one can be written with a
-// stop.
+// After a sure title, a name needs no capital. Most of the others are ordinary words too, as in
+// "I miss brown bread". A short title can take a stop, but unless it's sure, only as spelled here.
 pub table Title | spelling: Str | is_sure: Bool | is_short: Bool {
   mr            | "Mr"          | true          | true
   mrs           | "Mrs"         | true          | true
@@ -41,7 +40,9 @@ pub table Title | spelling: Str | is_sure: Bool | is_short: Bool {
   sir           | "Sir"         | false         | false
 }
 
-pub fn title_of(typed: Str) -> Title? { Title.from_name(typed.lower_ascii()) }
+pub fn title_of(typed: Str) -> Title? {
+  Title.all.first_where(title => typed.equals_no_case_ascii(title.spelling))
+}
 
 // Whether a stop straight after this word belongs to a title, as in "Dr." or "MRS.".
 pub fn takes_stop(typed: Str) -> Bool {

@@ -72,6 +72,113 @@ fn ends_in_short_title(text: Str) -> Bool {
   run.ends_with(word) and lexicon.takes_stop(word)
 }
 
+fn clause_mentions(clause: Str, heard: Set<Text>) -> List<Mention> {
+  var mentions = List<Mention>(), phrase = Phrase {}
+  words = words_of(clause)
+  for at, typed in words {
+    word = read_word(typed, words.get(at - 1), heard)
+    if phrase.passes_over(word) { continue }
+    if phrase.ends_before(word) { phrase.finish(edit mentions) }
+    phrase.add(word)
+  }
+
+  phrase.finish(edit mentions)
+  mentions
+}
+
+// The text is in lower case, and for a known thing it's the word that the lexicon has.
+data Word { text: Text, role: Role }
+
+type Role =
+  | known(Sense)    // a thing in the lexicon
+  | name            // any other thing, typed as a name is
+  | unknown         // any other thing
+  | adjective       // a common one, such as "old"
+  | verb_or_adverb  // a word in -ly or -ed that names nothing
+  | small_talk      // all else that names nothing
+
+fn Word.is_thing(self) -> Bool { @role is :known(_) | :name | :unknown }
+
+// `before` is the clause's previous word as it was typed, or none if this is its first.
+fn read_word(typed: Str, before: Str?, heard: Set<Text>) -> Word {
+  text = without_suffix(without_case(typed))
+  title = if before is some(word) { lexicon.title_of(word) } else { none }
+
+  // "mr brown" needs no capital, but "the mrs loves it" names no one.
+  is_name = (before is not none and is_capitalized(typed))
+    or (title?.is_sure == true and not seems_no_noun(text, heard))
+
+  // An adjective is no thing, unless it's someone's name, as in "Mr Brown".
+  is_surname = is_name and title is not none
+  if lexicon.is_adjective(text) and not is_surname and not heard.has(text) {
+    return Word { text, role: :adjective }
+  }
+
+  if known_thing(text) is some(known) {
+    return Word { text: known.thing, role: :known(known.sense) }
+  }
+
+  if is_small_talk(text) { return Word { text, role: :small_talk } }
+  if is_name { return Word { text, role: :name } }
+  if not seems_no_noun(text, heard) { return Word { text, role: :unknown } }
+  Word { text, role: if is_verb_or_adverb(text) { :verb_or_adverb } else { :small_talk } }
+}
+
+// These name nothing, even with a capital.
+fn is_small_talk(word: Str) -> Bool {
+  lexicon.is_filler(word) or (word.size == 1 and word.is_ascii())
+}
+
+// Words such as "quietly" and "loves" name nothing, unless they're typed as names.
+fn seems_no_noun(word: Str, heard: Set<Text>) -> Bool {
+  is_doubtful = is_verb_or_adverb(word) or lexicon.is_filler(without_s(word) else word)
+
+  // Once "Ahmed" has been a name, it's still one at the start of a sentence.
+  is_doubtful and not number_forms(word).any(form => heard.has(form))
+}
+
+fn is_verb_or_adverb(word: Str) -> Bool {
+  word.size > 4 and (word.ends_with("ly") or word.ends_with("ed"))
+}
+
+// Some small words and the things that follow them, as in "in my enormous gazebo".
+type Phrase { hint: Hint = Hint {}, things: List<Word> = [] }
+
+// "In the abandoned gazebo" and "in the old gazebo" are both read as "in the gazebo".
+fn Phrase.passes_over(self, word: Word) -> Bool {
+  is_before_noun = @hint.has_article and @things.is_empty()
+  word.role is :adjective or (word.role is :verb_or_adverb and is_before_noun)
+}
+
+// A phrase ends with a known thing, or when its run of things stops.
+fn Phrase.ends_before(self, word: Word) -> Bool {
+  last = @things.last() else return false
+  last.role is :known(_) or not word.is_thing()
+}
+
+fn Phrase.add(edit self, take word: Word) {
+  if word.is_thing() { @things.push(word) } else { @hint = @hint.after(word.text) }
+}
+
+fn Phrase.sense_at(self, at: Size) -> Sense {
+  role = @things[at].role
+  if role is :known(sense) { return sense }
+
+  // In "my enormous gazebo", only the last word is a noun.
+  if @hint.has_article and at < @things.size - 1 { return Sense { kind: :stray } }
+  @hint.guess(is_name: role is :name)
+}
+
+// Adds its things to the mentions, and starts the next phrase.
+fn Phrase.finish(edit self, edit mentions: List<Mention>) {
+  for at, word in @things {
+    mentions.push(Mention { thing: word.text, sense: @sense_at(at) })
+  }
+
+  @hint = Hint {}
+  @things.clear()
+}
+
 // The small words before an unknown one hint at what it is: "in the gazebo" is a place.
 type Hint { kind: Kind = :object, has_article: Bool = false }
 
@@ -87,44 +194,10 @@ fn Hint.after(self, filler: Str) -> Hint {
   }
 }
 
-fn Hint.guess(self, is_capitalized: Bool) -> Sense {
+fn Hint.guess(self, is_name: Bool) -> Sense {
   if @has_article { return Sense { kind: @kind } }
-  if not is_capitalized { return Sense { kind: :stray } }
+  if not is_name { return Sense { kind: :stray } }
   Sense { kind: if @kind is :place { :place } else { :person }, is_proper: true }
-}
-
-fn clause_mentions(clause: Str, heard: Set<Text>) -> List<Mention> {
-  var mentions = List<Mention>(), hint = Hint {}, is_after_guess = false
-  words = words_of(clause)
-  for at, typed in words {
-    word = without_suffix(without_case(typed))
-    title = if at > 0 { lexicon.title_of(words[at - 1]) } else { none }
-
-    // "mr brown" needs no capital, but "the mrs loves it" names no one.
-    is_titled = title?.is_sure == true and not names_nothing(word, is_name: false, heard)
-    is_name = is_titled or (at > 0 and is_capitalized(typed))
-
-    // An adjective is no thing, unless it's someone's name, as in "Mr Brown".
-    is_surname = is_name and title is not none
-    if lexicon.is_adjective(word) and not is_surname and not heard.has(word) { continue }
-    known = known_thing(word)
-    if known is none and names_nothing(word, is_name, heard) {
-      // "The abandoned gazebo" is read as "the old gazebo" is.
-      is_before_noun = hint.has_article and not is_after_guess
-      if is_before_noun and is_verb_or_adverb(word) and not lexicon.is_filler(word) { continue }
-      hint = (if is_after_guess { Hint {} } else { hint }).after(word)
-      is_after_guess = false
-      continue
-    }
-
-    // In "my enormous gazebo", only the last word is a noun.
-    if is_after_guess and hint.has_article { mentions[mentions.size - 1].sense.kind = :stray }
-    mentions.push(known else Mention { thing: word, sense: hint.guess(is_name) })
-    is_after_guess = known is none
-    if not is_after_guess { hint = Hint {} }
-  }
-
-  mentions
 }
 
 fn words_of(clause: Str) -> List<Str> {
@@ -181,19 +254,6 @@ fn known_thing(word: Str) -> Mention? {
   }
 
   none
-}
-
-fn names_nothing(word: Str, is_name: Bool, heard: Set<Text>) -> Bool {
-  if lexicon.is_filler(word) or (word.size == 1 and word.is_ascii()) { return true }
-  if is_name { return false }
-  is_doubtful = is_verb_or_adverb(word) or lexicon.is_filler(without_s(word) else word)
-
-  // Once "Ahmed" has been a name, it's still one at the start of a sentence.
-  is_doubtful and not number_forms(word).any(form => heard.has(form))
-}
-
-fn is_verb_or_adverb(word: Str) -> Bool {
-  word.size > 4 and (word.ends_with("ly") or word.ends_with("ed"))
 }
 
 // The word itself, and then what its singular or its plural might be.
