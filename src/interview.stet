@@ -9,12 +9,13 @@ pub type Speaker = examiner | you
 
 pub type Interview {
   pub readonly transcript: List<Exchange>,
-  // Your mind as he asks each question, and then as the latest answer left it.
-  pub readonly minds: List<Frozen<Mind>>,
-  // Your mind as you give each answer, and then as it is now.
-  pub readonly answering: List<Frozen<Mind>>,
+  // Your mind at two moments of each exchange: as he asks, and as you answer. Only a thought comes
+  // between them. Each list has one more entry, for the exchange that's under way.
+  pub readonly minds_at_question: List<Frozen<Mind>>,
+  pub readonly minds_at_answer: List<Frozen<Mind>>,
 }
-  claim @minds.size == @transcript.size + 1 and @answering.size == @minds.size
+  claim @minds_at_question.size == @transcript.size + 1
+    and @minds_at_answer.size == @minds_at_question.size
   claim examiner.has_single_topics(@transcript)
   // The examiner chose each question from the transcript before it.
   claim every at, exchange in @transcript {
@@ -33,24 +34,28 @@ pub type Interview {
       and exchange.said.map(reading => reading.thing) == exchange.mentions.map(each => each.thing)
   }
   // Each reading is of your mind as it was when the word was spoken.
-  claim every at, exchange in @transcript { are_true(exchange.asked, @minds[at]) }
-  claim every at, exchange in @transcript { are_true(exchange.said, @answering[at]) }
+  claim every at, exchange in @transcript { are_true(exchange.asked, @minds_at_question[at]) }
+  claim every at, exchange in @transcript { are_true(exchange.said, @minds_at_answer[at]) }
   // While a question waits, your mind can gain a thought or respell it, and nothing else.
-  claim every at, then in @answering { gains_only_a_thought(@minds[at], then, at) }
+  claim every at, then in @minds_at_answer {
+    gains_only_a_thought(@minds_at_question[at], then, at)
+  }
   // An interview has one thought at most, and a thought links two things at most.
-  claim every then in @answering { then.links.count(link => link.origin is :thought(_)) <= 1 }
-  claim every then in @answering {
+  claim every then in @minds_at_answer { then.links.count(link => link.origin is :thought(_)) <= 1 }
+  claim every then in @minds_at_answer {
     every link in then.links { link.origin is not :thought(_) or link.things.size <= 2 }
   }
   // From an answer to the next question, your mind gains the link that it made, and no other.
   claim every at, exchange in @transcript {
-    @minds[at + 1].secret == @answering[at].secret
-      and @minds[at + 1].links == @answering[at].links + [link_from(exchange, at)]
+    @minds_at_question[at + 1].secret == @minds_at_answer[at].secret
+      and @minds_at_question[at + 1].links == @minds_at_answer[at].links + [link_from(exchange, at)]
   }
   // That link ties only things that the needle has read.
-  claim every at, exchange in @transcript { ties_only(exchange, @answering[at], @minds[at + 1]) }
+  claim every at, exchange in @transcript {
+    ties_only(exchange, @minds_at_answer[at], @minds_at_question[at + 1])
+  }
   // So no reading is ever put down to an answer or a thought that was still to come.
-  claim every at, then in @minds { predate(then.links, at) }
+  claim every at, then in @minds_at_question { predate(then.links, at) }
 
 spec fn are_true(readings: [Reading], then: Mind) -> Bool {
   every reading in readings { reading.level == then.level(reading.thing) }
@@ -98,18 +103,18 @@ pub fn Interview.new(take guilty: Mind) -> Interview {
   claim result.transcript.is_empty() and identical(result.mind_now(), old guilty)
 
   start = Frozen.of(guilty)
-  Interview { transcript: [], minds: [start], answering: [start] }
+  Interview { transcript: [], minds_at_question: [start], minds_at_answer: [start] }
 }
 
-pub fn Interview.mind_now(self) -> read Mind { @answering[@transcript.size].value }
+pub fn Interview.mind_now(self) -> read Mind { @minds_at_answer[@transcript.size].value }
 
 // Your mind when a word of this exchange was spoken.
 pub fn Interview.mind_when(self, at: Size, speaker: Speaker) -> read Mind {
   require at <= @transcript.size
 
   match speaker {
-    :examiner => @minds[at].value
-    :you => @answering[at].value
+    :examiner => @minds_at_question[at].value
+    :you => @minds_at_answer[at].value
   }
 }
 
@@ -135,8 +140,11 @@ pub fn Interview.answer(edit self, answer: Str?) {
   // Nothing that's said alters an earlier reading, or the mind that explains it.
   claim @transcript.size == old @transcript.size + 1
   claim @transcript[..old @transcript.size] == old @transcript
-  claim identical(@minds[..old @minds.size], old @minds)
-  claim identical(@answering[..old @transcript.size], old @answering[..@transcript.size])
+  claim identical(@minds_at_question[..old @minds_at_question.size], old @minds_at_question)
+  claim identical(
+    @minds_at_answer[..old @transcript.size],
+    old @minds_at_answer[..@transcript.size],
+  )
 
   // He hears just what was typed.
   claim @transcript[old @transcript.size].answer == answer
@@ -159,15 +167,15 @@ pub fn Interview.answer(edit self, answer: Str?) {
   next.associate(link_from(exchange, @transcript.size))
   @transcript.push(exchange)
   after = Frozen.of(next)
-  @minds.push(after)
-  @answering.push(after)
+  @minds_at_question.push(after)
+  @minds_at_answer.push(after)
 }
 
 // You may think of wombats, and then say "a wombat". He can only have the word that he hears, so
 // it's your mind that goes over to his spelling.
 fn Interview.respell_thought(edit self, answer: Str) {
-  claim @transcript == old @transcript and identical(@minds, old @minds)
-  claim identical(@answering[..@transcript.size], old @answering[..@transcript.size])
+  claim @transcript == old @transcript and identical(@minds_at_question, old @minds_at_question)
+  claim identical(@minds_at_answer[..@transcript.size], old @minds_at_answer[..@transcript.size])
   claim @mind_now().secret == (old self).mind_now().secret
   claim @mind_now().links.size == (old self).mind_now().links.size
   claim keeps_links((old self).mind_now().links, @mind_now().links)
@@ -179,7 +187,7 @@ fn Interview.respell_thought(edit self, answer: Str) {
   unspoken = @mind_now().links[at].things
   spoken = unspoken.map(thing => words.heard_form(thing, heard))
   if spoken != unspoken {
-    @answering[@transcript.size] = Frozen.of(@mind_now().relinked(at, spoken))
+    @minds_at_answer[@transcript.size] = Frozen.of(@mind_now().relinked(at, spoken))
   }
 }
 
@@ -193,9 +201,9 @@ pub fn Interview.think(edit self, line: Str) -> Thinking {
   claim terminates
 
   // He hears nothing, and the question still waits, with the readings that it had.
-  claim @transcript == old @transcript and identical(@minds, old @minds)
+  claim @transcript == old @transcript and identical(@minds_at_question, old @minds_at_question)
   claim @transcript_if_left() == (old self).transcript_if_left()
-  claim identical(@answering[..@transcript.size], old @answering[..@transcript.size])
+  claim identical(@minds_at_answer[..@transcript.size], old @minds_at_answer[..@transcript.size])
 
   // It's refused for just these reasons, and then changes nothing.
   spec named = words.mentions_in(line, things_heard(old @transcript))
@@ -220,7 +228,7 @@ pub fn Interview.think(edit self, line: Str) -> Thinking {
   at = @transcript.size
   var next = copy @mind_now()
   next.associate(Link { ..link_from(unspoken, at), origin: :thought(at) })
-  @answering[at] = Frozen.of(next)
+  @minds_at_answer[at] = Frozen.of(next)
   :about(mention.thing)
 }
 
@@ -314,11 +322,12 @@ spec fn looks_alike(a: Exchange, b: Exchange) -> Bool {
 
 // Whatever made you jump when you walked in stays a suspect, once the needle has read it.
 pub proof fn old_guilt_stays_suspect(session: Interview, thing: Str) {
-  require session.minds[0].level(thing) >= 30 and was_read(session.transcript, thing)
+  require session.minds_at_question[0].level(thing) >= 30 and was_read(session.transcript, thing)
   claim is_suspect(session.transcript, thing)
 
-  prove every at in 0..session.minds.size {
-    session.minds[at].level(thing) >= 30 and session.answering[at].level(thing) >= 30
+  prove every at in 0..session.minds_at_question.size {
+    session.minds_at_question[at].level(thing) >= 30
+      and session.minds_at_answer[at].level(thing) >= 30
   } by {
     old_guilt_lasts(session, at, thing)
   }
@@ -327,22 +336,22 @@ pub proof fn old_guilt_stays_suspect(session: Interview, thing: Str) {
 }
 
 proof fn old_guilt_lasts(session: Interview, at: Size, thing: Str) {
-  require at < session.minds.size
-  claim session.minds[at].level(thing) >= session.minds[0].level(thing)
-  claim session.answering[at].level(thing) >= session.minds[0].level(thing)
+  require at < session.minds_at_question.size
+  claim session.minds_at_question[at].level(thing) >= session.minds_at_question[0].level(thing)
+  claim session.minds_at_answer[at].level(thing) >= session.minds_at_question[0].level(thing)
 
   memories_last(session, at)
-  mind.nothing_is_calmed(session.minds[0], session.minds[at], thing)
+  mind.nothing_is_calmed(session.minds_at_question[0], session.minds_at_question[at], thing)
 
   // This starts from your first mind too, since a respelled thought isn't just a new link.
-  mind.nothing_is_calmed(session.minds[0], session.answering[at], thing)
+  mind.nothing_is_calmed(session.minds_at_question[0], session.minds_at_answer[at], thing)
 }
 
 // You keep every link that you walked in with.
 proof fn memories_last(session: Interview, at: Size) {
-  require at < session.minds.size
-  claim holds_all_of(session.minds[at], session.minds[0])
-  claim holds_all_of(session.answering[at], session.minds[0])
+  require at < session.minds_at_question.size
+  claim holds_all_of(session.minds_at_question[at], session.minds_at_question[0])
+  claim holds_all_of(session.minds_at_answer[at], session.minds_at_question[0])
 
   if at > 0 { memories_last(session, at - 1) }
 }
@@ -353,13 +362,13 @@ spec fn holds_all_of(later: Mind, earlier: Mind) -> Bool {
 
 // Until you have a thought, the needle reads your words as it does his.
 proof fn reads_alike(session: Interview, at: Size, thing: Str) {
-  require at < session.minds.size
-  require every link in session.answering[at].links { link.origin is not :thought(_) }
-  claim session.answering[at].links == session.minds[at].links
-  claim session.answering[at].level(thing) == session.minds[at].level(thing)
+  require at < session.minds_at_question.size
+  require every link in session.minds_at_answer[at].links { link.origin is not :thought(_) }
+  claim session.minds_at_answer[at].links == session.minds_at_question[at].links
+  claim session.minds_at_answer[at].level(thing) == session.minds_at_question[at].level(thing)
 
-  mind.nothing_is_calmed(session.minds[at], session.answering[at], thing)
-  mind.nothing_is_calmed(session.answering[at], session.minds[at], thing)
+  mind.nothing_is_calmed(session.minds_at_question[at], session.minds_at_answer[at], thing)
+  mind.nothing_is_calmed(session.minds_at_answer[at], session.minds_at_question[at], thing)
 }
 
 // Until you have a thought, his doubts never leave him without a suspect, since the first jump is
@@ -368,7 +377,7 @@ proof fn reads_alike(session: Interview, at: Size, thing: Str) {
 pub proof fn any_jump_gives_a_theory(session: Interview, at: Size, jump: Reading) {
   require at < session.transcript.size and jump.level >= 30
   require session.transcript[at].asked.has(jump) or session.transcript[at].said.has(jump)
-  require every link in session.answering[at].links { link.origin is not :thought(_) }
+  require every link in session.minds_at_answer[at].links { link.origin is not :thought(_) }
   claim not theory.form_theory(session.transcript).evidence().is_empty()
 
   reads_alike(session, at, jump.thing)
@@ -377,9 +386,9 @@ pub proof fn any_jump_gives_a_theory(session: Interview, at: Size, jump: Reading
 
 // Follows a jump back through your answers, to a thing that made you jump when you walked in.
 proof fn follow_back(session: Interview, at: Size, thing: Str) {
-  require at < session.minds.size
-  require every link in session.minds[at].links { link.origin is not :thought(_) }
-  require session.minds[at].level(thing) >= 30 and was_read(session.transcript, thing)
+  require at < session.minds_at_question.size
+  require every link in session.minds_at_question[at].links { link.origin is not :thought(_) }
+  require session.minds_at_question[at].level(thing) >= 30 and was_read(session.transcript, thing)
   claim not theory.form_theory(session.transcript).evidence().is_empty()
   decreases at
 
@@ -395,12 +404,12 @@ proof fn follow_back(session: Interview, at: Size, thing: Str) {
     reads_alike(session, at - 1, source.thing)
     follow_back(session, at - 1, source.thing)
   } else {
-    before = session.answering[at - 1]
+    before = session.minds_at_answer[at - 1]
     prove every reading in exchange.asked { before.level(reading.thing) < 30 } by {
       reads_alike(session, at - 1, reading.thing)
     }
 
-    mind.calm_links_warm_nothing(before, session.minds[at], thing, 30)
+    mind.calm_links_warm_nothing(before, session.minds_at_question[at], thing, 30)
     reads_alike(session, at - 1, thing)
     follow_back(session, at - 1, thing)
   }

@@ -95,7 +95,7 @@ pub proof fn no_ending_denies_the_cake(found: Theory, truth: Afternoon, has_fled
 
 // His doubts can't hide the truth, whatever you say.
 pub proof fn the_truth_stays_suspect(truth: Afternoon, session: Interview, thing: Str) {
-  require identical(session.minds[0].value, truth.guilty_mind())
+  require identical(session.minds_at_question[0].value, truth.guilty_mind())
   require thing == "cake"
     or thing == truth.hideout.name
     or thing == truth.cutlery.name
