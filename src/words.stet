@@ -169,10 +169,10 @@ fn Phrase.sense_at(self, at: Size) -> Sense {
   @hint.guess(is_name: role is :name)
 }
 
-// Adds its things to the mentions, and starts the next phrase.
+// Moves its things to the mentions, and starts the next phrase.
 fn Phrase.finish(edit self, edit mentions: List<Mention>) {
-  for at, word in @things {
-    mentions.push(Mention { thing: word.text, sense: @sense_at(at) })
+  for at in 0..@things.size {
+    mentions.push(Mention { sense: @sense_at(at), thing: replace(edit @things[at].text, "") })
   }
 
   @hint = Hint {}
