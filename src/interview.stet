@@ -1,4 +1,6 @@
 // The interview, where the needle is the only wire between your mind and the examiner.
+part interview/link, interview/thought
+
 import ./examiner
 import ./mind { Gap, Link, Mind, Trace, is_chain, predate }
 import ./theory { is_suspect, was_read }
@@ -171,67 +173,6 @@ pub fn Interview.answer(edit self, answer: Str?) {
   @minds_at_answer.push(after)
 }
 
-// You may think of wombats, and then say "a wombat". He can only have the word that he hears, so
-// it's your mind that goes over to his spelling.
-fn Interview.respell_thought(edit self, answer: Str) {
-  claim @transcript == old @transcript and identical(@minds_at_question, old @minds_at_question)
-  claim identical(@minds_at_answer[..@transcript.size], old @minds_at_answer[..@transcript.size])
-  claim @mind_now().secret == (old self).mind_now().secret
-  claim @mind_now().links.size == (old self).mind_now().links.size
-  claim keeps_links((old self).mind_now().links, @mind_now().links)
-  claim keeps_things((old self).mind_now().links, @mind_now().links)
-
-  at = @mind_now().links.find_where(link => link.is_thought()) else return
-  var heard = things_heard(@transcript)
-  heard.extend(words.mentions_in(answer, heard).map(mention => mention.thing))
-  unspoken = @mind_now().links[at].things
-  spoken = unspoken.map(thing => words.heard_form(thing, heard))
-  if spoken != unspoken {
-    @minds_at_answer[@transcript.size] = Frozen.of(@mind_now().relinked(at, spoken))
-  }
-}
-
-pub type Thinking = about(Text) | had_already | not_one_thing
-
-// Makes the link that this line would make as an answer, but in silence.
-pub fn Interview.think(edit self, line: Str) -> Thinking {
-  require @transcript.size < examiner.question_count
-
-  claim never panics
-  claim terminates
-
-  // He hears nothing, and the question still waits, with the readings that it had.
-  claim @transcript == old @transcript and identical(@minds_at_question, old @minds_at_question)
-  claim @transcript_if_left() == (old self).transcript_if_left()
-  claim identical(@minds_at_answer[..@transcript.size], old @minds_at_answer[..@transcript.size])
-
-  // It's refused for just these reasons, and then changes nothing.
-  spec named = words.mentions_in(line, things_heard(old @transcript))
-  claim (result is :had_already)
-    == any link in (old self).mind_now().links { link.origin is :thought(_) }
-  claim result is :had_already or (result is :not_one_thing) == (named.size != 1)
-  claim result is :about(_) or identical(self, old self)
-
-  // Otherwise your mind gains the link that the answer would have made, and no other.
-  claim if result is :about(thing) and @question() is some(question) {
-    spoken = link_from((old self).exchange(question, line), @transcript.size)
-    thing == named[0].thing
-      and @mind_now().links
-        == (old self).mind_now().links + [Link { ..spoken, origin: :thought(@transcript.size) }]
-  }
-
-  if @mind_now().links.any(link => link.is_thought()) { return :had_already }
-  question = @question() else panic("the interview isn't over")
-  unspoken = @exchange(question, line)
-  [mention] = unspoken.mentions else return :not_one_thing
-
-  at = @transcript.size
-  var next = copy @mind_now()
-  next.associate(Link { ..link_from(unspoken, at), origin: :thought(at) })
-  @minds_at_answer[at] = Frozen.of(next)
-  :about(mention.thing)
-}
-
 // What he'd have seen if you left now, which includes the readings at the question that's waiting.
 pub fn Interview.transcript_if_left(self) -> List<Exchange> {
   question = @question() else return @transcript
@@ -248,46 +189,6 @@ fn Interview.exchange(self, question: Question, answer: Str?) -> Exchange {
     said: @read_needle(:you, mentions.map(mention => mention.thing)),
   }
 }
-
-// An answer ties what it mentions together, and to the word in the question that struck you most.
-fn link_from(exchange: Exchange, at: Size) -> Link {
-  claim result.origin == :answer(at)
-  claim every reading in exchange.said { result.things.has(reading.thing) }
-  claim exchange.asked.is_empty() or exchange.asked.any(each => result.things.has(each.thing))
-  claim every thing in result.things {
-    exchange.said.any(reading => reading.thing == thing)
-      or exchange.asked.any(reading => reading.thing == thing)
-  }
-
-  // Of his words it adds just the one that read highest, and counts it once.
-  claim every top, topic in exchange.asked {
-    if is_first_highest(exchange.asked, top) {
-      mentioned = exchange.said.map(reading => reading.thing)
-      result.things
-        == if mentioned.has(topic.thing) { mentioned } else { mentioned + [topic.thing] }
-    }
-  }
-
-  // The gap is 8 for up to five things. Each further thing adds 4, up to 40.
-  claim result.gap == min(8 + 4 * max(result.things.size - 5, 0), 40)
-
-  var things = exchange.said.map(reading => reading.thing)
-  if exchange.asked.max_by(reading => reading.level) is some(topic) {
-    things.push_unique(topic.thing)
-  }
-
-  Link { things, gap: gap_among(things.size), origin: :answer(at) }
-}
-
-spec fn is_first_highest(readings: [Reading], top: Int) -> Bool {
-  highest = readings.get(top) else return false
-  every at, other in readings {
-    if at < top { other.level < highest.level } else { other.level <= highest.level }
-  }
-}
-
-// Up to five things link tightly. Rambling spreads your nerves thinner.
-fn gap_among(thing_count: Size) -> Gap { (4 * (thing_count - 3)).clamp(8, 40) }
 
 // Why the needle read as it did, at one of the things in an exchange.
 pub fn Interview.explain(self, at: Size, speaker: Speaker, reading: Reading) -> Trace {
