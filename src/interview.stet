@@ -1,5 +1,6 @@
 // The interview, where the needle is the only wire between your mind and the examiner.
 part interview/link, interview/thought
+part interview/no_mind_reading, interview/lasting_guilt, interview/some_theory
 
 import ./examiner
 import ./mind { Gap, Link, Mind, Trace, is_chain, predate }
@@ -203,115 +204,4 @@ pub fn Interview.explain(self, at: Size, speaker: Speaker, reading: Reading) -> 
   }
 
   @mind_when(at, speaker).trace(reading.thing)
-}
-
-// The examiner can't read your mind. Whatever is on two people's minds, if they give the same
-// answers and the needle reads the same, then he ends up with the same transcript of each.
-pub proof fn only_the_needle_tells(a: Interview, b: Interview, count: Size) {
-  require count <= a.transcript.size and count <= b.transcript.size
-  require every at in 0..count { looks_alike(a.transcript[at], b.transcript[at]) }
-  claim a.transcript[..count] == b.transcript[..count]
-
-  if count > 0 { only_the_needle_tells(a, b, count - 1) }
-}
-
-spec fn looks_alike(a: Exchange, b: Exchange) -> Bool {
-  a.answer == b.answer
-    and a.asked.map(reading => reading.level) == b.asked.map(reading => reading.level)
-    and a.said.map(reading => reading.level) == b.said.map(reading => reading.level)
-}
-
-// Whatever made you jump when you walked in stays a suspect, once the needle has read it.
-pub proof fn old_guilt_stays_suspect(session: Interview, thing: Str) {
-  require session.minds_at_question[0].level(thing) >= 30 and was_read(session.transcript, thing)
-  claim is_suspect(session.transcript, thing)
-
-  prove every at in 0..session.minds_at_question.size {
-    session.minds_at_question[at].level(thing) >= 30
-      and session.minds_at_answer[at].level(thing) >= 30
-  } by {
-    old_guilt_lasts(session, at, thing)
-  }
-
-  theory.steady_jumps_are_suspect(session.transcript, thing)
-}
-
-proof fn old_guilt_lasts(session: Interview, at: Size, thing: Str) {
-  require at < session.minds_at_question.size
-  claim session.minds_at_question[at].level(thing) >= session.minds_at_question[0].level(thing)
-  claim session.minds_at_answer[at].level(thing) >= session.minds_at_question[0].level(thing)
-
-  memories_last(session, at)
-  mind.nothing_is_calmed(session.minds_at_question[0], session.minds_at_question[at], thing)
-
-  // This starts from your first mind too, since a respelled thought isn't just a new link.
-  mind.nothing_is_calmed(session.minds_at_question[0], session.minds_at_answer[at], thing)
-}
-
-// You keep every link that you walked in with.
-proof fn memories_last(session: Interview, at: Size) {
-  require at < session.minds_at_question.size
-  claim holds_all_of(session.minds_at_question[at], session.minds_at_question[0])
-  claim holds_all_of(session.minds_at_answer[at], session.minds_at_question[0])
-
-  if at > 0 { memories_last(session, at - 1) }
-}
-
-spec fn holds_all_of(later: Mind, earlier: Mind) -> Bool {
-  earlier.secret == later.secret and earlier.links.is_prefix_of(later.links)
-}
-
-// Until you have a thought, the needle reads your words as it does his.
-proof fn reads_alike(session: Interview, at: Size, thing: Str) {
-  require at < session.minds_at_question.size
-  require every link in session.minds_at_answer[at].links { link.origin is not :thought(_) }
-  claim session.minds_at_answer[at].links == session.minds_at_question[at].links
-  claim session.minds_at_answer[at].level(thing) == session.minds_at_question[at].level(thing)
-
-  mind.nothing_is_calmed(session.minds_at_question[at], session.minds_at_answer[at], thing)
-  mind.nothing_is_calmed(session.minds_at_answer[at], session.minds_at_question[at], thing)
-}
-
-// Until you have a thought, his doubts never leave him without a suspect, since the first jump is
-// at something that made you jump when you walked in. A thought can start the jumps from an unread
-// thing.
-pub proof fn any_jump_gives_a_theory(session: Interview, at: Size, jump: Reading) {
-  require at < session.transcript.size and jump.level >= 30
-  require session.transcript[at].asked.has(jump) or session.transcript[at].said.has(jump)
-  require every link in session.minds_at_answer[at].links { link.origin is not :thought(_) }
-  claim not theory.form_theory(session.transcript).evidence().is_empty()
-
-  reads_alike(session, at, jump.thing)
-  follow_back(session, at, jump.thing)
-}
-
-// Follows a jump back through your answers, to a thing that made you jump when you walked in.
-proof fn follow_back(session: Interview, at: Size, thing: Str) {
-  require at < session.minds_at_question.size
-  require every link in session.minds_at_question[at].links { link.origin is not :thought(_) }
-  require session.minds_at_question[at].level(thing) >= 30 and was_read(session.transcript, thing)
-  claim not theory.form_theory(session.transcript).evidence().is_empty()
-  decreases at
-
-  if at == 0 {
-    old_guilt_stays_suspect(session, thing)
-    theory.any_suspect_gives_a_theory(session.transcript, thing)
-    return
-  }
-
-  exchange = session.transcript[at - 1]
-  if (exchange.asked[..] + exchange.said[..]).first_where(reading => reading.level >= 30)
-      is some(source) {
-    reads_alike(session, at - 1, source.thing)
-    follow_back(session, at - 1, source.thing)
-  } else {
-    before = session.minds_at_answer[at - 1]
-    prove every reading in exchange.asked { before.level(reading.thing) < 30 } by {
-      reads_alike(session, at - 1, reading.thing)
-    }
-
-    mind.calm_links_warm_nothing(before, session.minds_at_question[at], thing, 30)
-    reads_alike(session, at - 1, thing)
-    follow_back(session, at - 1, thing)
-  }
 }
