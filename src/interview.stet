@@ -53,7 +53,8 @@ pub type Interview {
     @minds_at_question[at + 1].secret == @minds_at_answer[at].secret
       and @minds_at_question[at + 1].links == @minds_at_answer[at].links + [link_from(exchange, at)]
   }
-  // That link ties only things that the needle has read.
+  // So that link ties only things that the needle has read. `follow_back` needs this said without
+  // `link_from`, since the prover doesn't know that a call of it in a claim returns.
   claim every at, exchange in @transcript {
     ties_only(exchange, @minds_at_answer[at], @minds_at_question[at + 1])
   }

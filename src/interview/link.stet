@@ -4,17 +4,12 @@ part of interview
 // An answer ties what it mentions together, and to the word in the question that struck you most.
 fn link_from(exchange: Exchange, at: Size) -> Link {
   claim result.origin == :answer(at)
-  claim every reading in exchange.said { result.things.has(reading.thing) }
-  claim exchange.asked.is_empty() or exchange.asked.any(each => result.things.has(each.thing))
-  claim every thing in result.things {
-    exchange.said.any(reading => reading.thing == thing)
-      or exchange.asked.any(reading => reading.thing == thing)
-  }
 
-  // Of his words it adds just the one that read highest, and counts it once.
+  // It has just the things that you mentioned, and the word of his that read highest, counted once.
+  spec mentioned = exchange.said.map(reading => reading.thing)
+  claim if exchange.asked.is_empty() { result.things == mentioned }
   claim every top, topic in exchange.asked {
     if is_first_highest(exchange.asked, top) {
-      mentioned = exchange.said.map(reading => reading.thing)
       result.things
         == if mentioned.has(topic.thing) { mentioned } else { mentioned + [topic.thing] }
     }
