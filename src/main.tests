@@ -1,5 +1,5 @@
-// What the tests in games/ share. They run the real main on a simulated machine, with a file for
-// each feature.
+// What the tests of whole games share. Those run the real main on a simulated machine, and are in
+// a file for each feature, such as game_doubts.tests.
 import server/scenarios { run_command }
 
 pub fn with_game(scene: fn()) { scenarios.run(main, autostart: false, scene) }

@@ -1,7 +1,7 @@
 // Whole games that end in his report and a verdict.
 import server/scenarios
-import ../main { beliefs_in, played, prize_turnip, unwrapped, with_game }
-import ../memories { Afternoon }
+import ./main { beliefs_in, played, prize_turnip, unwrapped, with_game }
+import ./memories { Afternoon }
 
 with scenarios
 

@@ -1,11 +1,11 @@
 // Whole games, from starting one to what each question and answer prints.
 import server/scenarios { becomes_true, run_command, start_command }
-import ../main { played, unwrapped, with_game }
-import ../memories { Afternoon }
-import ../players { Answers, sat_through, typed }
-import ../report
-import ../screen
-import ../theory
+import ./main { played, unwrapped, with_game }
+import ./memories { Afternoon }
+import ./players { Answers, sat_through, typed }
+import ./report
+import ./screen
+import ./theory
 
 with scenarios
 

@@ -1,8 +1,8 @@
 // Whole games that turn on how your English is read.
 import server/scenarios
-import ../main { played, unwrapped, with_game }
-import ../players { Word }
-import ../spellings { Twin }
+import ./main { played, unwrapped, with_game }
+import ./players { Word }
+import ./spellings { Twin }
 
 with scenarios
 

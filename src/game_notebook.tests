@@ -1,7 +1,7 @@
 // Whole games in which you read his notebook.
 import server/scenarios
-import ../main { beliefs_in, pages_in, played, with_game }
-import ../players { Answers, Word, typed }
+import ./main { beliefs_in, pages_in, played, with_game }
+import ./players { Answers, Word, typed }
 
 with scenarios
 

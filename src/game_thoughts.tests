@@ -1,7 +1,7 @@
 // Whole games with your one thought.
 import server/scenarios
-import ../main { beliefs_in, offer, pages_in, played, with_game }
-import ../players { Answers, Turn, Word, typed }
+import ./main { beliefs_in, offer, pages_in, played, with_game }
+import ./players { Answers, Turn, Word, typed }
 
 with scenarios
 

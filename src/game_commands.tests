@@ -1,8 +1,8 @@
 // Whole games that tell commands from answers, whatever invisible characters come with them.
 import server/scenarios { run_command }
-import ../main { Line, offer, played, with_game }
-import ../players { Answer, Turn, Word, typed }
-import ../spellings { invisibles }
+import ./main { Line, offer, played, with_game }
+import ./players { Answer, Turn, Word, typed }
+import ./spellings { invisibles }
 
 with scenarios
 

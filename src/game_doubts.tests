@@ -1,6 +1,6 @@
 // Whole games in which he doubts your things, or has no reason to.
 import server/scenarios
-import ../main { beliefs_in, played, prize_turnip, with_game }
+import ./main { beliefs_in, played, prize_turnip, with_game }
 
 with scenarios
 

@@ -1,8 +1,8 @@
 // Whole games that go on after the chart, where you can ask why the needle moved.
 import unicode
 import server/scenarios
-import ../main { Line, offer, played, unwrapped, with_game }
-import ../spellings { invisibles }
+import ./main { Line, offer, played, unwrapped, with_game }
+import ./spellings { invisibles }
 
 with scenarios
 
