@@ -21,20 +21,18 @@ pub fn chart(session: Interview) -> List<Text> {
   lines
 }
 
-// Returns no lines if the player didn't ask for an explanation, or for his notebook.
-pub fn respond(session: Interview, request: Str) -> List<Text> {
-  if request.lower_ascii() == "/notes" { return screen.notes(session.transcript) }
-  count = session.transcript.size
-  if request.lower_ascii() == "all" {
-    return List.filled_by(count, at => explain_exchange(session, at)).flat_map(lines => lines)
-  }
-
-  number = request.to_int() else return []
-  if 1 <= number <= count {
+// The number is the player's, so it counts from 1, and may not be a question's.
+pub fn explain_question(session: Interview, number: Int) -> List<Text> {
+  if 1 <= number <= session.transcript.size {
     explain_exchange(session, number - 1)
   } else {
     ["There was no question {number}."]
   }
+}
+
+pub fn explain_all(session: Interview) -> List<Text> {
+  count = session.transcript.size
+  List.filled_by(count, at => explain_exchange(session, at)).flat_map(lines => lines)
 }
 
 fn explain_exchange(session: Interview, at: Size) -> List<Text> {

@@ -2,7 +2,9 @@ import ./memories { Afternoon }
 import ./players { Answers, Thought, sat_through, think_if_due }
 import ./samples { after }
 
-fn response(session: Interview, request: Str) -> Text { respond(session, request).join("\n") }
+fn explanation(session: Interview, number: Int) -> Text {
+  explain_question(session, number).join("\n")
+}
 
 test "a jump is explained link by link, back to the cake" {
   expected = """
@@ -18,19 +20,18 @@ test "a jump is explained link by link, back to the cake" {
     """
 
   // The last answer gives the llama a shorter chain, which mustn't be used here.
-  expect response(after(["No.", "My llama does.", "It hates cake."]), "3") == expected
+  expect explanation(after(["No.", "My llama does.", "It hates cake."]), 3) == expected
 }
 
-test "a request is a question's number, or all" {
+test "only the questions that were asked are explained" {
   session = after(["No.", "No."])
-  expect response(session, each("0", "3", "-1")).starts_with("There was no question")
-  expect respond(session, each("", "thanks", "/quit", "why 2", "/help")).is_empty()
-  expect response(session, "ALL").count("--- Question") == 2
+  expect explanation(session, each(0, 3, -1)).starts_with("There was no question")
+  expect explain_all(session).join("\n").count("--- Question") == 2
 }
 
 test "a long answer or word is cut short after 200 bytes" {
   (size, ending) = each((200, ""), (201, "..."))
-  lines = respond(after(["No.", "z".repeat(size), "No."]), "3")
+  lines = explain_question(after(["No.", "z".repeat(size), "No."]), 3)
   expect lines.has("  {"Z".repeat(200)}{ending} 50 -> MARMALADE 58")
   expect lines.has("      \"{"z".repeat(200)}{ending}\"")
 }
@@ -136,7 +137,7 @@ test "the chart has each exchange's highest reading, and 'all' explains every ex
     "   2. MARMALADE   [===========/.........]  58  JUMPS",
     "   3. ICING       [=================/...]  88  LEAPS",
   ]
-  expect respond(session, "all") == ["1", "2", "3"].flat_map(each => respond(session, each))
+  expect explain_all(session) == [1, 2, 3].flat_map(number => explain_question(session, number))
 }
 
 test "a thought explains your word, but not his, which came before it" {
@@ -155,5 +156,5 @@ test "a thought explains your word, but not his, which came before it" {
       ICING 88 -> CAKE 100
           You were only going to straighten the icing.
     """
-  expect response(session, "2") == expected
+  expect explanation(session, 2) == expected
 }

@@ -2,7 +2,7 @@
 import cli
 import io
 import printf
-import unicode
+import ./commands
 import ./debrief
 import ./ending
 import ./interview { Interview }
@@ -19,18 +19,21 @@ Options is cli.Cli { seed as "--seed N" }
 
 // After /quit the player can still type, but the input ends for good.
 type Exit = quit | end_of_input
-type Reply = line(Text) | left(Exit)
+type Reply = answer(Text) | left(Exit)
 
 // He hears the line that was just typed, or nothing if you left. A command is never an answer.
 claim before Interview.answer(_, answer) {
-  last read_reply returned reply and match reply {
-    :line(text) => answer == text and first_visible(text) != '/'
-    :left(_) => answer is none
-  }
+  last read_line returned line
+    and if is_leaving(line) {
+      answer is none
+    } else {
+      line is some(text) and answer == text and commands.first_visible(text) != '/'
+    }
 }
 
-spec fn first_visible(text: Str) -> Char? {
-  text.char_list().first_where(c => not c.is_space() and unicode.category(c) is not :format)
+spec fn is_leaving(line: Text?) -> Bool {
+  text = line else return true
+  text.lower_ascii() == "/quit"
 }
 
 // The question on the screen is the one that he chose.
@@ -40,55 +43,39 @@ fn show(lines: [Text]) {
   for line in lines { Console.print(line) }
 }
 
-// Pasted text often has these, such as a no-break space or a direction mark.
-fn is_invisible(c: Char) -> Bool { c.is_space() or unicode.category(c) is :format }
+// Returns the next line without its invisible ends, or none once the input has ended.
+fn read_line(edit input: io.Reader) -> Text? {
+  claim if succeeds and result is some(text) {
+    text.starts_with("/") == (commands.first_visible(text) == '/')
+  }
 
-fn without_invisible_ends(line: Str) -> Str {
-  claim result.starts_with("/") == (first_visible(result) == '/')
-
-  unicode.trim_where(line, c => is_invisible(c))
-}
-
-fn read_reply(edit input: io.Reader) -> Reply {
-  line = input.read_line() else return :left(:end_of_input)
-  reply = without_invisible_ends(line.utf8_lossy())
+  bytes = try input.read_line()
+  line = commands.without_invisible_ends(bytes.utf8_lossy())
 
   // A terminal has shown the line already.
   if not Terminal.is_terminal(:input) {
-    show(
-      screen.paragraph(
-        "YOU:  ",
-        if reply == "" { "..." } else { printf.replace_control_chars(reply) },
-      )
-    )
+    echo = if line == "" { "..." } else { printf.replace_control_chars(line) }
+    show(screen.paragraph("YOU:  ", echo))
   }
 
-  if reply.lower_ascii() == "/quit" { :left(:quit) } else { :line(reply) }
-}
-
-// What follows /think, or none if that isn't the line's first word.
-fn thought_in(line: Str) -> Str? {
-  (command, rest) = unicode.split_prefix_where(line, c => not is_invisible(c))
-  if command.lower_ascii() == "/think" { rest } else { none }
+  line
 }
 
 // Deals with commands until the player answers, or leaves.
 fn read_answer(edit input: io.Reader, edit session: Interview, question: Question) -> Reply {
   loop {
-    reply = read_reply(edit input)
-    :line(text) = reply else return reply
-    if not text.starts_with("/") { return reply }
-    if thought_in(text) is some(line) {
-      outcome = session.think(line)
-      show(screen.thinking(session, question, outcome))
-      continue
+    line = read_line(edit input) else return :left(:end_of_input)
+    match commands.during_questions(line) {
+      :answer => return :answer(line)
+      :think(rest) => {
+        outcome = session.think(rest)
+        show(screen.thinking(session, question, outcome))
+      }
+      :mind => show(screen.nerves(session.mind_now()))
+      :notes => show(screen.notes(session.transcript_if_left()))
+      :help => show(screen.help())
+      :quit => return :left(:quit)
     }
-
-    show(match text.lower_ascii() {
-      "/mind" => screen.nerves(session.mind_now())
-      "/notes" => screen.notes(session.transcript_if_left())
-      else => screen.help()
-    })
   }
 }
 
@@ -97,7 +84,7 @@ fn sit_through(edit input: io.Reader, edit session: Interview) -> Exit? {
   while session.question() is some(question) {
     show(screen.asking(session, question))
     match read_answer(edit input, edit session, question) {
-      :line(answer) => session.answer(answer)
+      :answer(answer) => session.answer(answer)
       :left(exit) => {
         session.answer(none)  // He has already seen the needle at this question.
         return exit
@@ -112,12 +99,18 @@ fn sit_through(edit input: io.Reader, edit session: Interview) -> Exit? {
 
 fn look_back(edit input: io.Reader, session: Interview) {
   // Only /quit or the end of the input stops you asking.
-  claim if succeeds { last read_reply returned :left(_) }
+  claim if succeeds { last read_line returned line and is_leaving(line) }
 
   loop {
     show(["", debrief.invitation])
-    :line(request) = read_reply(edit input) else return
-    show(debrief.respond(session, request))
+    line = read_line(edit input) else return
+    match commands.after_chart(line) {
+      :explain(number) => show(debrief.explain_question(session, number))
+      :explain_all => show(debrief.explain_all(session))
+      :notes => show(screen.notes(session.transcript))
+      :quit => return
+      :nothing => {}
+    }
   }
 }
 
