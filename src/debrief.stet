@@ -53,7 +53,7 @@ fn explain_exchange(session: Interview, at: Size) -> List<Text> {
 
 fn explain_reading(session: Interview, at: Size, speaker: Speaker, reading: Reading) -> List<Text> {
   who = if speaker is :you { "You" } else { "He" }
-  heading = "{who} said {in_capitals(reading.thing)}, and the needle read {reading.level}."
+  heading = "{who} said {excerpt_in_capitals(reading.thing)}, and the needle read {reading.level}."
   var lines: List<Text> = [heading], thing = reading.thing, level = reading.level
   for step in reverse session.explain(at, speaker, reading).steps {
     link = session.mind_when(at, speaker).links[step.link]
@@ -67,7 +67,9 @@ fn explain_reading(session: Interview, at: Size, speaker: Speaker, reading: Read
     }
 
     nearer = level + link.gap
-    lines.push("  {in_capitals(thing)} {level} -> {in_capitals(step.toward)} {nearer}")
+    lines.push(
+      "  {excerpt_in_capitals(thing)} {level} -> {excerpt_in_capitals(step.toward)} {nearer}"
+    )
     lines += paragraph("      ", why)
     thing = step.toward
     level = nearer
@@ -77,7 +79,7 @@ fn explain_reading(session: Interview, at: Size, speaker: Speaker, reading: Read
   lines
 }
 
-fn in_capitals(thing: Str) -> Text { unicode.upper(excerpt(thing)) }
+fn excerpt_in_capitals(thing: Str) -> Text { unicode.upper(excerpt(thing)) }
 
 // An answer or a word is quoted once for each thing that it links, so a long one is cut short.
 fn excerpt(text: Str) -> Text {

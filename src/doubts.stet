@@ -1,5 +1,5 @@
 // Which of your things the examiner has stopped believing in. This comes from the transcript alone.
-import ./transcript { Exchange, in_capitals }
+import ./transcript { Exchange, list_in_capitals }
 
 // Dragging a thing in this often makes it sound rehearsed.
 const rehearsal_count = 3
@@ -80,9 +80,9 @@ pub fn objection(so_far: [Exchange]) -> Text? uses nothing {
 
   // An answer that names nothing else drags nothing in, so he never has both reasons at once.
   if unsupported_topic(last) is none {
-    "{in_capitals(fresh)}. That makes three times. Rehearsed, I think."
+    "{list_in_capitals(fresh)}. That makes three times. Rehearsed, I think."
   } else {
-    "{in_capitals(fresh)}. And nothing to say about it. Invented, I think."
+    "{list_in_capitals(fresh)}. And nothing to say about it. Invented, I think."
   }
 }
 

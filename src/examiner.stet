@@ -3,7 +3,9 @@ import ./cards { Card, LineUp }
 import ./doubts { Doubts, is_doubted }
 import ./leads { Lead }
 import ./lexicon { Kind }
-import ./transcript { Exchange, Glossary, Question, in_capitals, jump_level, pin_level, was_asked }
+import ./transcript {
+  Exchange, Glossary, Question, list_in_capitals, jump_level, pin_level, was_asked,
+}
 
 // A baker's dozen.
 pub const question_count = 13
@@ -43,7 +45,7 @@ fn topic_question(so_far: [Exchange]) -> Question {
 fn line_up_question(so_far: [Exchange], line_up: LineUp) -> Question {
   usual = cards.usual_suspects(line_up).words().map(word => "{word}")
   stressed = usual + guests(so_far, line_up.kind, usual)
-  list = in_capitals(stressed)
+  list = list_in_capitals(stressed)
   text = "{remark(so_far)} {line_up.preamble} {list}. {cards.closing_words(line_up)}"
   Question { purpose: :line_up, text, stressed }
 }

@@ -63,8 +63,8 @@ pub fn Afternoon.guilty_mind(self) -> Mind {
   guilty
 }
 
-fn memory(far: Str, near: Str, gap: Gap, thought: Str) -> Link {
-  Link { things: [far, near], gap, origin: :memory(thought) }
+fn memory(far: Str, near: Str, gap: Gap, recollection: Str) -> Link {
+  Link { things: [far, near], gap, origin: :memory(recollection) }
 }
 
 fn Afternoon.details(self) -> List<Link> {

@@ -3,6 +3,7 @@
 // The secret reads 100 on the needle. Nervousness flows out from it along links, and loses each
 // link's gap on the way. A thing reads whatever its strongest chain has left.
 
+// The dial is made so that the secret just hits its pin, so `transcript.pin_level` is the same.
 pub const secret_level = 100
 
 pub type Level = Int where 0 <= it <= secret_level

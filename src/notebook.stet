@@ -3,7 +3,7 @@ import unicode
 import ./doubts { Doubts }
 import ./lexicon { Kind }
 import ./theory { Suspect }
-import ./transcript { Exchange, Glossary, in_capitals, pin_level }
+import ./transcript { Exchange, Glossary, list_in_capitals, pin_level }
 
 const suspects_in_a_row = 3
 
@@ -68,8 +68,8 @@ pub fn Page.rows(self) -> List<(Text, Text)> {
     ("Place:", with_suspicion(@place)),
     ("Implement:", with_suspicion(@tool)),
     ("Accomplice:", with_suspicion(@accomplice)),
-    ("Twice:", in_capitals(@twice)),
-    ("Doubted:", in_capitals(@doubted)),
+    ("Twice:", list_in_capitals(@twice)),
+    ("Doubted:", list_in_capitals(@doubted)),
   ]
 }
 

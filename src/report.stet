@@ -2,7 +2,7 @@
 import unicode
 import ./doubts { Doubts }
 import ./theory { Theory }
-import ./transcript { Exchange, Glossary, Reading, in_capitals }
+import ./transcript { Exchange, Glossary, Reading, list_in_capitals }
 
 // Returns the report's paragraphs.
 pub fn write_up(so_far: [Exchange], found: Theory) -> List<Text> uses nothing {
@@ -112,5 +112,9 @@ fn recommendation(found: Theory, glossary: Glossary) -> Text {
 fn postscript(so_far: [Exchange], found: Theory) -> Text? {
   accused = found.evidence().map(reading => reading.thing)
   dismissed = Doubts.new(so_far).things().filter(thing => not accused.has(thing))
-  if dismissed.is_empty() { none } else { "P.S. I was not taken in by {in_capitals(dismissed)}." }
+  if dismissed.is_empty() {
+    none
+  } else {
+    "P.S. I was not taken in by {list_in_capitals(dismissed)}."
+  }
 }

@@ -26,7 +26,8 @@ pub fn paragraph(label: Str, text: Str) -> List<Text> {
 
 fn says(text: Str) -> List<Text> { paragraph("PELL: ", text) }
 
-fn thinks(text: Str) -> List<Text> { paragraph("      ", "({text})") }
+// What goes on in your head, or out of his sight.
+fn aside(text: Str) -> List<Text> { paragraph("      ", "({text})") }
 
 pub fn opening(afternoon: Afternoon) -> List<Text> {
   story = "On Friday you ate the office's prize cake. All of it. You ate it {afternoon.account()}."
@@ -74,13 +75,14 @@ pub fn asking(session: Interview, question: Question) -> List<Text> {
   readings = session.read_needle(:examiner, question.stressed)
   var lines = ["", heading] + says(question.text) + readings.map(reading => gauge(reading))
   if readings.max_by(reading => reading.level) is some(top) and top.level > 0 {
-    lines += thinks(first_thought(session.mind_now(), top.thing))
+    lines += aside(first_association(session.mind_now(), top.thing))
   }
 
   lines
 }
 
-fn first_thought(guilty: Mind, thing: Str) -> Text {
+// What the word brings to mind, which is the first link on its way to the secret.
+fn first_association(guilty: Mind, thing: Str) -> Text {
   step = guilty.trace(thing).steps.last() else return "Oh no."
   tied = "tied {unicode.upper(thing)} to {unicode.upper(step.toward)}"
   match guilty.links[step.link].origin {
@@ -93,11 +95,11 @@ fn first_thought(guilty: Mind, thing: Str) -> Text {
 // What came of trying to think of something, at the question that's waiting.
 pub fn thinking(session: Interview, question: Question, outcome: Thinking) -> List<Text> {
   match outcome {
-    :had_already => thinks("You haven't another thought in your head.")
-    :not_one_thing => thinks("Think of just one thing.")
+    :had_already => aside("You haven't another thought in your head.")
+    :not_one_thing => aside("Think of just one thing.")
     :about(thing) => {
       before = session.mind_when(session.transcript.size, :examiner)
-      thinks("You think hard about {unicode.upper(thing)}.")
+      aside("You think hard about {unicode.upper(thing)}.")
         + (spreading(before, session.mind_now(), question.stressed + [thing]) else [])
     }
   }
@@ -107,7 +109,7 @@ pub fn thinking(session: Interview, question: Question, outcome: Thinking) -> Li
 fn spreading(before: Mind, after: Mind, things: [Text]) -> List<Text>? {
   warmed = Set.of(things.filter(thing => after.level(thing) > before.level(thing))).keys()
   if warmed.is_empty() { return none }
-  thinks("Your nerves spread to {with_levels(after, warmed)}.")
+  aside("Your nerves spread to {with_levels(after, warmed)}.")
 }
 
 // What the latest answer did: the words that the needle caught, where your nerves went, and what he
@@ -122,7 +124,7 @@ pub fn answered(session: Interview) -> List<Text> {
   if spreading(session.mind_when(at, :you), session.mind_now(), things) is some(spread) {
     lines += spread
   } else if exchange.said.is_empty() and exchange.peak() >= jump_level {
-    lines += thinks("You named nothing, so your nerves have nowhere to go.")
+    lines += aside("You named nothing, so your nerves have nowhere to go.")
   }
 
   if doubts.objection(session.transcript) is some(objection) { lines += says(objection) }
@@ -133,7 +135,7 @@ pub fn nerves(guilty: Mind) -> List<Text> {
   things = Set.of(guilty.links.flat_map(link => link.things)).keys()
   jumpy = things.filter(thing => guilty.level(thing) >= jump_level)
   sorted = jumpy.sorted_by(thing => -guilty.level(thing))
-  thinks("Try not to think about {with_levels(guilty, sorted)}.")
+  aside("Try not to think about {with_levels(guilty, sorted)}.")
 }
 
 fn with_levels(guilty: Mind, things: [Text]) -> Text {
@@ -141,7 +143,7 @@ fn with_levels(guilty: Mind, things: [Text]) -> Text {
 }
 
 pub fn notes(so_far: [Exchange]) -> List<Text> {
-  var lines = thinks("You read his notebook, upside down.")
+  var lines = aside("You read his notebook, upside down.")
   for (heading, entries) in notebook.page(so_far).rows() {
     lines += paragraph("      {heading.pad_end(12)}", if entries == "" { "-" } else { entries })
   }

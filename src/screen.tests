@@ -25,18 +25,17 @@ test "/mind lists just what would jump, with the worst first" {
   expect nerves(guilty) == ["      (Try not to think about CAKE 100, ICING 88, JAM 30.)"]
 }
 
-fn thought_after(answers: [Str]) -> Text? {
+fn aside_after(answers: [Str]) -> Text? {
   session = after(answers, on_the_roof.guilty_mind())
   last = try asking(session, try session.question()).last()
   last.trim()
 }
 
 test "a question brings to mind the first link from the word that read highest" {
-  expect thought_after(["No.", "My llama."])
-    == "(Your answer to question 2 tied LLAMA to MARMALADE.)"
-  expect thought_after(["No.", "No."]) == "(Toast is where marmalade is supposed to go.)"
-  expect thought_after(List.filled(10, "No.")) == "(You ate it on the roof, in light drizzle.)"
-  expect thought_after(["Cake."]) == "(Oh no.)"
+  expect aside_after(["No.", "My llama."]) == "(Your answer to question 2 tied LLAMA to MARMALADE.)"
+  expect aside_after(["No.", "No."]) == "(Toast is where marmalade is supposed to go.)"
+  expect aside_after(List.filled(10, "No.")) == "(You ate it on the roof, in light drizzle.)"
+  expect aside_after(["Cake."]) == "(Oh no.)"
 }
 
 test "a later question brings your thought to mind" {

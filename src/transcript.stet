@@ -6,7 +6,8 @@ import ./words { Mention }
 // The least reading that counts as a jump.
 pub const jump_level = 30
 
-// The top of the dial, where the needle hits its pin.
+// The top of the dial, where the needle hits its pin. It equals `mind.secret_level`, but the
+// examiner knows only his machine, and package.stet keeps his modules out of the mind.
 pub const pin_level = 100
 
 pub data Reading { thing: Text, level: Int } where 0 <= level <= pin_level
@@ -75,4 +76,6 @@ pub fn Glossary.phrase(self, thing: Str) -> Text {
 }
 
 // Things as he lists them, as in "LLAMA, GERALD".
-pub fn in_capitals(things: [Text]) -> Text { things.map(thing => unicode.upper(thing)).join(", ") }
+pub fn list_in_capitals(things: [Text]) -> Text {
+  things.map(thing => unicode.upper(thing)).join(", ")
+}
