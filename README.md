@@ -1,33 +1,135 @@
 # The Needle Jumps at Marmalade
 
-You ate the office's prize cake. Mr Pell has a lie detector and thirteen harmless questions. The needle jumps at any word that lies near the cake in your mind, and he follows the jumps. Each answer links the things that you mention, so you can spread your nerves to a llama and hope that he follows that instead. At the end he writes up his theory, and you can ask why the needle moved at any question, until you type `/quit` or the input ends.
+This is a comic game for the terminal, in which you try to talk your way past a lie detector.
 
-    stet build
-    tmp/main            # a new Friday afternoon
-    tmp/main --seed 3   # the same one each time
+You ate the office's prize cake, and Mr Pell has thirteen harmless questions. His needle jumps at any word that lies near the cake in your mind, and he follows the jumps. Each answer links the things that you mention, so you can spread your nerves to a llama and hope that he follows that instead. At the end he writes up his theory of what you did.
 
-Type one answer to a line, in ordinary English. `/mind` shows what makes you nervous, `/notes` shows what he suspects, `/think` makes one link in silence, `/help` gives advice, and `/quit` flees. Commands work in any case of letters. After the chart, only `/notes` and `/quit` work, and a question's number or `all` gets an explanation. With `--seed 3`, after a first answer of "Yes.":
+## How to play
+Build the game with Stet, and run it.
 
-    --- Question 2 of 13 ---
-    PELL: I see. Do you take MARMALADE in the mornings?
-          MARMALADE   [===========/.........]  58  JUMPS
-          (It had three layers, with marmalade between them.)
-    Only when my aunt visits with her llama.
-          (Your nerves spread to AUNT 50, LLAMA 50.)
+```sh
+stet build
+tmp/main            # a new Friday afternoon
+tmp/main --seed 3   # the same one each time
+```
 
-    --- Question 3 of 13 ---
-    PELL: Well, well. Would you describe the LLAMA as punctual?
-          LLAMA       [==========/..........]  50  JUMPS
-          (Your answer to question 2 tied LLAMA to MARMALADE.)
+Type one answer to a line, in ordinary English. The needle is read at the words that he stresses, in capitals, and at each thing in your answer. The cake reads 100, and each link between a word and the cake takes some points off, which are that link's *gap*. A reading of 30 or more is a jump.
 
-You're caught if he accuses you of eating the cake, and gets right where you ate it, what with, or who saw. If he gets none of the four, it's the perfect crime.
+Once it has been read, your answer ties its things to each other and to his word. So "My aunt loves it" ties the aunt to whatever he asked about. That makes more things nervous, but it never calms the guilty ones.
+
+His last three questions are line-ups of places, implements and individuals. You're caught if he then accuses you of eating the cake, and gets right where you ate it, what with, or who saw. The cake alone is not proven, and if he has some of those details without the cake, you get away with it. If he gets none of the four, it's the perfect crime.
+
+After the verdict comes a chart of the readings. Type a question's number, or `all`, to see why the needle moved. You can go on asking until you type `/quit` or the input ends.
+
+A line that starts with `/` is a command. It works in any case of letters, and uses up no question.
+
+| Command | While a question waits | After the chart |
+|-|-|-|
+| `/mind` | It shows what makes you nervous. | It does nothing. |
+| `/notes` | It shows what he suspects. | It shows his final page. |
+| `/think a turnip` | It makes one link in silence. | It does nothing. |
+| `/help` | It gives advice. | It does nothing. |
+| `/quit` | You flee, and he writes up what he has seen. | It ends the game. |
+
+## A short game
+This command gives two answers, flees, and asks why the needle jumped at question 3.
+
+```sh
+printf 'Yes.\nOnly when my aunt visits with her llama.\n/quit\n3\n' | tmp/main --seed 3
+```
+
+It prints the whole game. The lines after "YOU:" are the ones that were piped in.
+
+```text
+THE NEEDLE JUMPS AT MARMALADE
+
+On Friday you ate the office's prize cake. All of it. You ate it on the roof,
+in light drizzle, with the trowel from the window box, while a pigeon watched.
+
+Today Head Office has sent Mr Pell, with a lie detector and a list of harmless
+questions. To keep him impartial, nobody has told him what is missing.
+
+The needle jumps at any word that lies near the cake in your mind, and he
+follows the jumps. But whatever you mention in an answer gets linked to the
+rest of it, and to his question. So when the needle jumps, bring up a turnip.
+He drops a false trail as it cools, so warm it with a word that has jumped
+already. Keep him off the cake, and give him a better story: a place, an
+implement and an accomplice.
+
+Type your answers. /mind shows your nerves, /help shows this, and /quit flees.
+/notes shows what he suspects. He doubts a thing that you drag in three times,
+or that you can't back up with another when he asks about it.
+/think and one thing ties it to his word, unheard. You can do that once.
+
+--- Question 1 of 13 ---
+PELL: Just relax. These are only words. Mild WEATHER for the time of year,
+      wouldn't you say?
+      WEATHER     [/....................]   0  lies still
+YOU:  Yes.
+
+--- Question 2 of 13 ---
+PELL: I see. Do you take MARMALADE in the mornings?
+      MARMALADE   [===========/.........]  58  JUMPS
+      (It had three layers, with marmalade between them.)
+YOU:  Only when my aunt visits with her llama.
+      (Your nerves spread to AUNT 50, LLAMA 50.)
+
+--- Question 3 of 13 ---
+PELL: Well, well. Would you describe the LLAMA as punctual?
+      LLAMA       [==========/..........]  50  JUMPS
+      (Your answer to question 2 tied LLAMA to MARMALADE.)
+YOU:  /quit
+
+=== CONFIDENTIAL REPORT, by A. Pell, Examiner (Second Class) ===
+
+It is my finding that the subject has been watering down the MARMALADE and
+selling it on, while the LLAMA kept watch.
+
+The needle does not lie: MARMALADE 58, LLAMA 50.
+
+Nor can I forget the subject's own words: "Only when my aunt visits with her
+llama."
+
+I recommend that the LLAMA be offered immunity, and that my mileage be paid.
+
+=== FLED ===
+
+You leave by the window, still attached to the machine. People draw
+conclusions.
+
+  You ate the cake                                he missed it
+  on the roof, in light drizzle                   he missed it
+  with the trowel from the window box             he missed it
+  while a pigeon watched.                         he missed it
+
+=== THE CHART ===
+
+   1. WEATHER     [/....................]   0  lies still
+   2. MARMALADE   [===========/.........]  58  JUMPS
+   3. LLAMA       [==========/..........]  50  JUMPS
+
+To see why it moved, type a question's number, or 'all'. /quit leaves.
+YOU:  3
+
+--- Question 3 ---
+He said LLAMA, and the needle read 50.
+  LLAMA 50 -> MARMALADE 58
+      You tied them together at question 2: "Only when my aunt visits with her
+      llama."
+  MARMALADE 58 -> CAKE 100
+      It had three layers, with marmalade between them.
+
+To see why it moved, type a question's number, or 'all'. /quit leaves.
+
+To relive this Friday, play with --seed 3.
+```
 
 ## His doubts
 You *drag a thing in* when your answer names it and that question didn't stress it. An answer counts once. There are two ways to make him doubt a thing, and he tells you when you have:
 - You drag it in a third time. "TURNIP, SHED. That makes three times. Rehearsed, I think."
 - One of his first ten questions stresses a thing that you dragged in earlier, and your answer names no other thing. "LLAMA. And nothing to say about it. Invented, I think." A blank line is such an answer, but leaving isn't.
 
-A doubt lasts for good:
+A doubt lasts for good, and has three effects.
 - His theory uses only the first reading that the thing ever had, whoever said it. If that was no jump, it's no suspect. So he forgets a decoy, but doubt can't clear you of the truth.
 - He drops any lead that you gave him to it, and takes no other word of that answer in its place.
 - He passes over it when he adds your things to a line-up, for the next that fits.
@@ -35,7 +137,7 @@ A doubt lasts for good:
 His cards, the leads to them, the usual suspects and his remarks still go by the real readings. His report ends with a P.S. that names any doubted things with no part in his theory.
 
 ## His notebook
-`/notes` shows it as often as you like. It counts the readings at the question that's waiting, and that question still waits. After the chart, it shows the final page.
+`/notes` shows it as often as you like. It counts the readings at the question that's waiting, and that question still waits. A page looks like this:
 
     (You read his notebook, upside down.)
     Crime:      CAKE (pin), ICING 88
@@ -48,7 +150,7 @@ His cards, the leads to them, the usual suspects and his remarks still go by the
 The first four rows each give up to three suspects, ranked as his theory ranks them. The leaders are what he'd write if you left now, with the deed and then the motive under Crime. The number is the thing's highest suspicion, and "(pin)" outweighs any number. Twice has all that you've dragged in exactly twice, doubted or not, and Doubted has all that he doubts.
 
 ## Your one thought
-Once in an interview, while a question waits, you can think of a thing without saying it. `/think a turnip` makes the link that answering "a turnip" would make. The command works in any case of letters, and the rest of the line is read as an answer is.
+Once in an interview, while a question waits, you can think of a thing without saying it. `/think a turnip` makes the link that answering "a turnip" would make. The rest of the line is read as an answer is. At question 2 of the game above, it would go like this:
 
     /think a turnip
           (You think hard about TURNIP.)
@@ -56,10 +158,10 @@ Once in an interview, while a question waits, you can think of a thing without s
 
 The link is made at once, so `/mind` shows it, and your answer is read with it in place. The question still waits, and the needle isn't read. A thought drags nothing in, backs nothing up and gives him no lead. Only the needle can give it away, when one of you later says a word that it warmed.
 
-The thought is used up even if nothing spreads. A line that names no thing, or several, is refused, and costs you nothing. After the chart, `/think` just brings the offer again.
+The thought is used up even if nothing spreads. A line that names no thing, or several, is refused, and costs you nothing.
 
 ## How your words are read
-English is read by word lists, with no dictionary, and a thing keeps the kind that it was first clearly given. So:
+English is read by word lists, with no dictionary, and a thing keeps the kind that it was first clearly given. That has these limits, most of which have a way round.
 - "With a" or "in the" must come at a new word's first use. After "I play the theremin", it's an object for good, and "with a theremin" can't make it the implement.
 - A new name shouldn't start a sentence, or come straight after a comma. "I saw Hortense" names a person, but "Hortense saw me" doesn't.
 - Words such as "saw" or "Will" pass for small talk, so "with a saw" and "Will did it" name nothing. Such an answer backs nothing up, so say "My wristwatch." and not "My watch."

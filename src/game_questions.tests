@@ -9,6 +9,16 @@ import ./theory
 
 with scenarios
 
+const readme: Str = embed "../README.md"
+
+test "the game in README.md runs as shown" {
+  with_game(() => {
+    lines: List<Text> = ["Yes.", "Only when my aunt visits with her llama.", "/quit", "3"]
+    expect readme.contains("printf '{lines.join(`\n`)}\\n' | tmp/main --seed 3\n")
+    expect readme.contains("```text\n{played(lines, seed: 3)}```\n")
+  })
+}
+
 test "a seed has to be a number" {
   with_game(() => {
     outcome = run_command("--seed cake")
