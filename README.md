@@ -190,46 +190,52 @@ These words are the same thing as their partner, on every Friday. They're printe
 No other words are merged, so a wardrobe isn't the cupboard.
 
 ## What's proved
-The numbers are those of the rules in NOTES.md. The proofs take the game's reading of English as given: which things a line names, what kind each is, and which words are singular and plural. That reading is only tested.
+`stet prove` proves the statements below for every input. They take the game's reading of English as given: which things a line names, what kind each is, and which words are singular and plural. The proofs end at the lines that are read and printed, and assume the standard library's claims. The rule numbers are those in NOTES.md.
 
-1. **He can't read your mind.** He works out each question, and his theory, from the transcript alone: his questions, your answers and the needle's readings. So two players with different secrets, the same answers and the same readings leave the same transcript. The build also refuses any call from the examiner's modules into the mind.
-2. **Every jump can be explained.** Every reading above zero has a chain of associations back to the secret, whose gaps account for the reading exactly. Each link is one that you came in with, or that an earlier answer or thought made.
-3. **The past stays put.** Neither an answer nor a thought changes an earlier reading, or the record of your mind that explains it.
-4. **The needle plays fair.** It's read at each stressed word and each thing in your answer. At each question his words are read first. Then comes any thought, then your words are read, and then your answer's link is made. No chain is stronger than the reading, only the secret reads 100, and a new link calms nothing.
-5. **An answer adds one link, and changes no other,** except that a thing in your thought may become its singular or plural. The new link ties together the things in the answer and the stressed word that read highest, with the gap that NOTES.md gives. Those things end up within that gap of each other.
-6. **He accuses you only of what jumped.** Each part of his theory rests on a reading of 30 or more. It's the most suspicious one left that fits that part, and a doubted thing counts only by its first reading. A part is missing only if nothing fits it. Any jump gets a finding in his report. If the needle jumped before you had a thought, his theory has at least one part. Otherwise he may find only that you "did something".
+### The needle and your mind
+- **Every jump can be explained (rule 2).** Every reading above zero has a chain of associations back to the secret, whose gaps account for the reading exactly. Each link is one that you came in with, or that an earlier answer or thought made.
+- **The past stays put (rule 3).** Neither an answer nor a thought changes an earlier reading, or the record of your mind that explains it.
+- **The needle plays fair (rule 4).** It's read at each stressed word and each thing in your answer. At each question his words are read first. Then comes any thought, then your words are read, and then your answer's link is made. No chain is stronger than the reading, only the secret reads 100, and a new link calms nothing.
+- **An answer adds one link (rule 5).** It changes no other, except that a thing in your thought may become its singular or plural. The new link ties together the things in the answer and the stressed word that read highest, with the gap that NOTES.md gives. Those things end up within that gap of each other.
+- **You have one thought at most (rule 14).** It adds just the link that the same line would make as an answer, and links two things at most. It's refused just when you've had your thought, or the line doesn't name exactly one thing. A refusal changes nothing.
 
-And of his doubts and his notebook:
-- He doubts just the things that are rehearsed or invented, as described above, and no later answer takes a doubt away. He also knows just which things you've dragged in twice. That the rows Twice and Doubted show these is only tested.
-- He follows no lead of yours to a doubted thing, and picks none as one of yours for a line-up.
-- Once the needle has read the cake, or the real place, implement or witness, a jump at it counts toward his theory (rule 10). Other suspects may still outweigh it.
-- The leading suspects on the notebook's page are exactly the theory that he'd form if you left then (rule 11). That `/notes` prints that page, and changes nothing, is only tested.
+### The examiner
+- **He can't read your mind (rule 1).** He works out each question, and his theory, from the transcript alone: his questions, your answers and the needle's readings. So two players with different secrets or thoughts, the same answers and the same readings leave the same transcript. The build also refuses any call from the examiner's modules into the mind.
+- **He never hears a thought or a command (rules 13 and 15).** No answer that he hears has `/` as its first character other than white space and format characters. A thought changes neither the transcript nor what he'd have if you left.
+- **He has a question for each of thirteen turns, and no more.** He repeats no topic in the first ten. A thing of yours that he picks for a line-up is of that line-up's kind at the time.
+- **He doubts just the things that are rehearsed or invented,** as described above, and no later answer takes a doubt away. He also knows just which things you've dragged in twice. He follows no lead of yours to a doubted thing, and picks none as one of yours for a line-up.
+- **He accuses you only of what jumped (rule 6).** Each part of his theory rests on a reading of 30 or more. It's the most suspicious one left that fits that part, and a doubted thing counts only by its first reading. A part is missing only if nothing fits it.
+- **Any jump gets a finding in his report.** If the needle jumped before you had a thought, his theory has at least one part. Otherwise he may find only that you "did something".
+- **His doubts can't hide the truth (rule 10).** Once the needle has read the cake, or the real place, implement or witness, a jump at it counts toward his theory. Other suspects may still outweigh it.
+- **The notebook leads with his theory (rule 11).** The leading suspects on its page are exactly the theory that he'd form if you left then.
 
-And of your thought:
-- He never hears it (rule 13). No answer that he hears has `/` as its first character other than white space and format characters (rule 15). That the answer is the line you typed, less those characters at its ends, is only tested. A thought changes neither the transcript nor what he'd have if you left, and rule 1 holds whatever you think of.
-- An interview has one thought at most, and a thought links two things at most (rule 14).
-- It adds just the link that the same line would make as an answer. It's refused just when you've had your thought, or the line doesn't name exactly one thing. A refusal changes nothing.
-
-Also:
-- You're offered explanations unless the input has already ended. After that, the game takes requests until you leave, or the input can't be read (rule 9). That only `/quit` and the end of the input count as leaving is only tested.
-- If he has the cake, the gateau or the sponge as the deed or the motive, the ending doesn't open with "The cake is never mentioned" or "Not a word of it is true". The rest of rule 8 is only tested.
-- He has a question for each of thirteen turns and no more, and repeats no topic in the first ten.
-- A thing of yours that he picks for a line-up is of that line-up's kind at the time. That it keeps its kind until he writes his theory is only tested.
-- Unless you flee, the verdict follows from the theory and the afternoon as described above.
-- A game never panics, whatever is typed. Taking an answer, choosing a question and forming the theory always finish. That doesn't limit their time or memory.
-
-The proofs end at the lines that are read and printed, and assume the standard library's claims.
+### The end of the game
+- **The verdict follows from the theory and the afternoon** as described above, unless you flee.
+- **Two endings are ruled out when he names the cake (part of rule 8).** If he has the cake, the gateau or the sponge as the deed or the motive, the ending doesn't open with "The cake is never mentioned" or "Not a word of it is true".
+- **You can ask why until you leave (rule 9).** You're offered explanations unless the input has already ended. After that, the game takes requests until you leave, or the input can't be read.
+- **A game never panics, whatever is typed.** Taking an answer, choosing a question and forming the theory always finish. That doesn't limit their time or memory.
 
 ## What's only tested
-- Finding the things in an answer, and guessing whether each is a person, a place or an implement. It goes by word lists and the words around it, so he will sometimes ask about a verb.
-- That a word from the list changes nothing but the echo and quotations (rule 7). Generated games are played both ways, and compared.
-- That white space and format characters at the ends of a line change nothing (rule 15), for each such character and on generated mixes of them. Also that "…" for "..." changes nothing but the echo and quotations (rule 7), on generated games.
-- That the words of an ending never deny his finding (rule 8), for each mix of deed, motive and right or wrong details.
-- Which lead he follows, which is compared with a plain model on generated interviews. Also which of your things he prefers for his line-ups, and which of two equally suspicious jumps he takes.
-- That the same answer to all thirteen questions is never the perfect crime (rule 12), on generated answers, and on a few with a thought at each question in turn.
-- That the needle knows a thought's singular or plural for the same thing. Also telling `/think` from other commands.
-- The rest of the notebook, the order of doubted things, and which of them he names after an answer and in the P.S. These are compared with a plain model on generated interviews.
-- Friday's memories, and that each ending can be reached.
-- That `main` asks all thirteen questions, and that the ending reports on that interview and judges that same theory by the same afternoon. Also reading a line, the commands, fleeing and the exit codes.
-- All that's printed. On generated interviews, the printed chains are read back and checked, the words in capitals are the ones that the needle reads, and the report accuses you of nothing that didn't jump.
-- That the built game finishes on invalid bytes, on answers of 20,000 words, on 20,000 doubted things, on runs of 100,000 titles, ellipses or invisible characters, and on a word of 200,000 letters, whether said or thought. Memory was only measured by hand, at about 330 MB for thirteen answers of 20,000 words.
+`stet test --scripts` tries the rest, on chosen cases and generated games.
+
+### What you type
+- Reading a line and telling the commands apart are only tested, as are fleeing and the exit codes. That includes that an answer is the line that you typed, less the invisible characters at its ends.
+- Those characters change nothing at the ends of a line (rule 15). That's tried for each of them, and for generated mixes.
+- All the reading of English is only tested: finding the things in an answer, guessing whether each is a person, a place or an implement, and matching a singular with its plural, even in a thought. It goes by word lists and the words around a thing, so he will sometimes ask about a verb.
+- A word from the table, or "…" for "...", changes nothing but the echo and quotations (rule 7). Generated games are played both ways, and compared.
+
+### The examiner
+- Which lead he follows is compared with a plain model, on generated interviews.
+- Tests show which of your things he prefers for his line-ups, that such a thing keeps its kind until he writes his theory, and which of two equally suspicious jumps he takes.
+- The rest of the notebook's page, with its rows Twice and Doubted, is compared with a plain model on generated interviews. So are the order of doubted things, and which of them he names after an answer and in the P.S.
+- Generated games show that `/notes` prints that page, and changes nothing (rule 11).
+
+### The whole game
+- The same answer to all thirteen questions is never the perfect crime (rule 12). That's tried on generated answers, and on a few with a thought at each question in turn.
+- The other words of an ending never deny his finding (the rest of rule 8). That's tried for each mix of deed, motive and right or wrong details.
+- Tests check Friday's memories, and that each ending can be reached. They also check that all thirteen questions are asked, and that the ending reports on that interview and judges that same theory by the same afternoon.
+- All that's printed is only tested. On generated interviews, the printed chains are read back and checked, the words in capitals are the ones that the needle reads, and the report accuses you of nothing that didn't jump.
+- The built game finishes on invalid bytes, on answers of 20,000 words, on 20,000 doubted things, on runs of 100,000 titles, ellipses or invisible characters, and on a word of 200,000 letters, whether said or thought. Memory was only measured by hand, at about 330 MB for thirteen answers of 20,000 words.
+
+## Finding your way in the code
+src/main.stet talks to the terminal, and src/commands.stet says what a line means. src/interview.stet joins your mind to the examiner, whose modules see nothing of you but the transcript. A module's tests are beside it, and the tests of whole games are in src/game_*.tests, a file for each feature. NOTES.md has the rules that must always hold, and the finer ones that this page leaves out.
