@@ -63,7 +63,8 @@ test "the cake with no true detail is not proven" {
     expect beliefs_in(output).ends_with(expected) and output.count("HE KNOWS") == 1
     expect unwrapped(output).contains(
       "=== NOT PROVEN === He has the cake, but the rest is so plainly nonsense that Personnel "
-        + "throws the case out. Nobody leaves you alone with a biscuit again. You ate the cake HE KNOWS"
+        + "throws the case out. Nobody leaves you alone with a biscuit again. "
+        + "You ate the cake HE KNOWS"
     )
   })
 }
@@ -80,8 +81,9 @@ test "you get away with it if he has the details but not the cake" {
     output = played(start + decoys + List.filled(4, "No.") + ["/quit"], seed: 3)
     expect beliefs_in(output).ends_with(expected) and output.count("HE KNOWS") == 3
     expect unwrapped(output).contains(
-      "=== GOT AWAY WITH IT === The cake is never mentioned. But some of it was true, and for years "
-        + "Mr Pell will wake at night with the feeling that he was close. You ate the cake he missed it"
+      "=== GOT AWAY WITH IT === The cake is never mentioned. But some of it was true, and for "
+        + "years Mr Pell will wake at night with the feeling that he was close. "
+        + "You ate the cake he missed it"
     )
   })
 }
@@ -92,7 +94,8 @@ test "the cake as his motive doesn't spoil the perfect crime, and the ending own
     expect output.contains("The motive, as so often, was the SPONGE.")
     expect output.contains(
       "=== THE PERFECT CRIME === Mr Pell had the cake under his nose, and took it for the motive. "
-        + "He is promoted, and you are asked to judge next year's cakes. You ate the cake he missed it"
+        + "He is promoted, and you are asked to judge next year's cakes. "
+        + "You ate the cake he missed it"
     )
   })
 }

@@ -106,7 +106,8 @@ test "a word of no clear kind can be the crime, and his finding has it in quotes
     output = unwrapped(played(replies, seed: 4))
     expect output.contains("Crime: WOBBLE 58 Place: LIFT 70 Implement: TUBA 58 Accomplice: -")
     expect output.contains(
-      "the subject committed an act known in criminal circles as 'WOBBLE', somewhere about the LIFT,"
+      "the subject committed an act known in criminal circles as 'WOBBLE', "
+        + "somewhere about the LIFT,"
     )
   })
 }
